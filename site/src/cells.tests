@@ -1,8 +1,6 @@
-// Pieces 0 and 1 have cell bodies. End 23 is the fourth end of piece 2.
-fn between(a: Size, b: Size) -> Join {
-  Join { a: End { id: a, piece: a / 10 }, b: End { id: b, piece: b / 10 } }
-}
+import ./helpers { between }
 
+// There are six pieces, of which 0 and 1 have cell bodies.
 fn after(joins: [Join]) -> Cells {
   var cells = Cells(6, 2)
   for join in joins {
