@@ -29,13 +29,13 @@ fn axon(region: Region, twigs: Int) -> Arbor { Arbor { region, role: :axon, twig
 
 // A cell's trunk leaves its body, and visits its arbors in this order.
 pub table arbors_of(kind: Kind) -> List<Arbor> {
-  :receptor   => [axon(:antennal_lobe, 130)]
-  :local      => [dendrite(:antennal_lobe, 90), axon(:antennal_lobe, 90)]
-  :projection => [dendrite(:antennal_lobe, 100), axon(:calyx, 100), axon(:lateral_horn, 80)]
-  :kenyon     => [dendrite(:calyx, 90), axon(:lobes, 100)]
-  :feedback   => [dendrite(:lobes, 110), axon(:calyx, 110)]
-  :output     => [dendrite(:lobes, 140), axon(:lateral_horn, 70)]
-  :horn       => [dendrite(:lateral_horn, 110), axon(:lateral_horn, 40)]
+  :receptor   => [axon(:antennal_lobe, 180)]
+  :local      => [dendrite(:antennal_lobe, 130), axon(:antennal_lobe, 130)]
+  :projection => [dendrite(:antennal_lobe, 140), axon(:calyx, 140), axon(:lateral_horn, 110)]
+  :kenyon     => [dendrite(:calyx, 130), axon(:lobes, 140)]
+  :feedback   => [dendrite(:lobes, 150), axon(:calyx, 150)]
+  :output     => [dendrite(:lobes, 200), axon(:lateral_horn, 100)]
+  :horn       => [dendrite(:lateral_horn, 150), axon(:lateral_horn, 60)]
 }
 
 pub data Neuron { name: Text, kind: Kind }
