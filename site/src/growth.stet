@@ -30,8 +30,8 @@ fn grow_neuron(edit nodes: List<Node>, edit rng: Rng, neuron: Size) {
   for arbor in arbors_of(kind) {
     // All the cells that go from one region to another run side by side in a tract.
     if last_region is some(from) and from != arbor.region {
-      for share in [0.3, 0.7] {
-        waypoint = from.center.toward(arbor.region.center, share) + in_ball(edit rng) * 1.6
+      for share in [0.3, 0.55, 0.7] {
+        waypoint = from.center.toward(arbor.region.center, share) + in_ball(edit rng) * 0.9
         hub = extend(edit nodes, edit rng, hub, waypoint, :trunk)
       }
     }

@@ -1,7 +1,8 @@
-// Breaks whole cells into pieces, as automatic tracing does. It loses thin fibers often, and loses
-// most fibers where they cross a damaged slice.
+// Breaks whole cells into pieces, as automatic tracing does. It often loses a thin fiber, or any
+// fiber at a damaged slice. It also loses the trunks that are packed together between two regions,
+// which makes the hardest questions.
 import random { Rng }
-import ./anatomy { neurons }
+import ./anatomy { Region, neurons }
 import ./growth { Node }
 import ./vector { Vector, in_ball }
 
@@ -59,8 +60,16 @@ fn children_of(nodes: [Node]) -> List<List<Size>> {
 }
 
 fn chance_of_break(from: Node, to: Node) -> F64 {
-  if slice_of(from.position) != slice_of(to.position) { return 0.55 }
-  if to.radius < 0.1 { 0.32 } else if to.radius < 0.16 { 0.05 } else { 0.012 }
+  if to.role == :trunk {
+    return if region_near(from.position) == region_near(to.position) { 0.003 } else { 0.9 }
+  }
+
+  if slice_of(from.position) != slice_of(to.position) { return 0.5 }
+  if to.radius < 0.08 { 0.33 } else { 0.045 }
+}
+
+fn region_near(position: Vector) -> Region? {
+  Region.all.min_by(it => it.center.distance_to(position))
 }
 
 // The tissue was cut at a slant.

@@ -1,0 +1,43 @@
+import ./review { Review }
+import ./wiring { tally }
+
+// Saved verdicts name ends by their numbers. If this fails, they no longer mean what they did.
+test "specimen 1 is what it has always been" {
+  specimen = generate(1)
+  expect (specimen.piece_count, specimen.ends.size) == (2270, 7771)
+  expect (specimen.synapses.size, specimen.candidates.size) == (3546, 4987)
+}
+
+test "candidates are different pairs of nearby ends, on different pieces" (seed: u16) {
+  specimen = generate(seed)
+  pairs = specimen.candidates.map(it => (min(it.a.id, it.b.id), max(it.a.id, it.b.id)))
+  expect Set.of(pairs).size == pairs.size
+  for join in specimen.candidates {
+    expect join.a.piece != join.b.piece and specimen.evidence(join).gap <= widest_gap
+  }
+}
+
+test "true joins usually look better than false ones" (seed: u16) {
+  specimen = generate(seed)
+  judged_right =
+    specimen.candidates.count(it => (specimen.evidence(it).fit() > 0.5) == specimen.is_true(it))
+  expect judged_right * 100 > specimen.candidates.size * 90
+}
+
+test "answering by the key puts every cell back together" (seed: u16) {
+  specimen = generate(seed)
+  var review = Review(specimen.piece_count, neurons.size)
+  for join in specimen.candidates {
+    if specimen.is_true(join) { expect review.decide(join, :join) }
+  }
+
+  for i, node in specimen.nodes {
+    expect review.cells.roots[specimen.piece_of[i]] == node.neuron
+  }
+
+  expect not specimen.candidates.any(join => review.is_open(join))
+
+  // No cell was grown with a synapse onto itself, and none is left loose.
+  table = tally(review.cells, specimen.synapses)
+  for i, row in table { expect row[i] == 0 and row[neurons.size] == 0 }
+}
