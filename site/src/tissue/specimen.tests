@@ -1,5 +1,5 @@
-import ./review { Review }
-import ./wiring { tally }
+import ../rules/review { Review }
+import ../rules/wiring { tally }
 
 // Saved verdicts name ends by their numbers. If this fails, they no longer mean what they did.
 test "specimen 1 is what it has always been" {

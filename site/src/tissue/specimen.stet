@@ -1,13 +1,13 @@
 // A block of traced tissue: its pieces, its synapses, and the joins that are worth asking about.
 import random { Rng }
 import ./anatomy { neurons }
-import ./cells { End, Join }
+import ../rules/cells { End, Join }
 import ./evidence { Evidence, Tip, compare, widest_gap }
 import ./grid { close_pairs }
 import ./growth { Node, grow_all }
 import ./tracing { LooseEnd, Tracing, trace }
 import ./vector { Vector }
-import ./wiring { Synapse }
+import ../rules/wiring { Synapse }
 
 const contact_reach = 1.3
 const least_fit = 0.04
