@@ -37,3 +37,11 @@ pub fn tally(cells: Cells, synapses: [Synapse]) -> List<List<Int>> {
 
   table
 }
+
+// How many synapses have a cell with a body on both sides.
+pub fn wired_in(table: [List<Int>]) -> Int {
+  require table.size > 0 and table.all(row => row.size == table.size)
+
+  loose = table.size - 1
+  table[..loose].sum(row => row[..loose].sum())
+}

@@ -26,3 +26,5 @@ test "a cell can connect to itself" {
   cells.join(between(10, 20))
   expect tally(cells, synapses) == [[0, 1, 0], [0, 3, 1], [0, 0, 0]]
 }
+
+expect wired_in([[1, 2, 10], [3, 4, 20], [30, 40, 50]]) == 10

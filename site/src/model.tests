@@ -1,0 +1,48 @@
+// A slow and obvious version of the rules, written from the brief, to compare the page with. It
+// shares only the specimen with the real code.
+import ./rules/cells { Join }
+import ./tissue/specimen { Specimen }
+
+pub const body_count = 16
+
+// Labels each piece with the lowest piece that the joins link it to.
+pub fn labels(specimen: Specimen, joins: [Join]) -> List<Int> {
+  var label = List.filled_by(specimen.piece_count, piece => Int(piece))
+  while joins.any(join => label[join.a.piece] != label[join.b.piece]) {
+    for join in joins {
+      lowest = min(label[join.a.piece], label[join.b.piece])
+      label[join.a.piece] = lowest
+      label[join.b.piece] = lowest
+    }
+  }
+
+  label
+}
+
+pub fn wired(specimen: Specimen, joins: [Join]) -> Int {
+  label = labels(specimen, joins)
+  specimen.synapses.count(it => label[it.from] < body_count and label[it.to] < body_count)
+}
+
+pub fn gain(specimen: Specimen, joins: [Join], join: Join) -> Int {
+  wired(specimen, joins + [join]) - wired(specimen, joins)
+}
+
+// The candidates that could still be joined.
+pub fn possible(specimen: Specimen, joins: [Join]) -> List<Join> {
+  label = labels(specimen, joins)
+  used = joins.flat_map(join => [join.a.id, join.b.id])
+  specimen.candidates.filter(join => {
+    (a, b) = (label[join.a.piece], label[join.b.piece])
+    not used.has(join.a.id) and not used.has(join.b.id) and a != b and max(a, b) >= body_count
+  })
+}
+
+// The questions in the order that they should be asked, each with its gain.
+pub fn queue(specimen: Specimen, joins: [Join], dismissed: [Join] = []) -> List<(Join, Int)> {
+  before = wired(specimen, joins)
+  possible(specimen, joins)
+    .filter(join => not dismissed.has(join))
+    .map(join => (join, wired(specimen, joins + [join]) - before))
+    .sorted_by(((_, gain)) => -gain)
+}

@@ -1,0 +1,23 @@
+// What the page calls a cell or a join.
+import ./rules/cells { Cells, Join }
+import ./tissue/anatomy { neurons }
+
+// A cell with a body has that neuron's name. A loose one is named for the first of its pieces.
+pub fn name_of(cells: Cells, piece: Size) -> Text {
+  root = cells.roots[piece]
+  if root < cells.body_count { neurons[root].name } else { "piece {root}" }
+}
+
+// The same join for showing, with a cell that has a body as `a`, if either does.
+pub fn facing(cells: Cells, join: Join) -> Join {
+  if cells.roots[join.a.piece] <= cells.roots[join.b.piece] {
+    join
+  } else {
+    Join { a: join.b, b: join.a }
+  }
+}
+
+pub fn names_of(cells: Cells, join: Join) -> (Text, Text) {
+  shown = facing(cells, join)
+  (name_of(cells, shown.a.piece), name_of(cells, shown.b.piece))
+}

@@ -1,0 +1,34 @@
+// The page's state. Only the specimen and the verdicts are kept, and every figure follows from
+// them.
+import ./names { names_of }
+import ./rules/queue { Question, rank }
+import ./rules/review { Answer, Review }
+import ./rules/wiring { tally, wired_in }
+import ./tissue/anatomy { neurons }
+import ./tissue/specimen { generate }
+
+pub var specimen = generate(1)
+pub var review = Review(@specimen.piece_count, neurons.size)
+
+// What the last verdict did, in words.
+pub var news = ""
+
+pub live questions = rank(@review, @specimen.candidates, @specimen.synapses)
+pub live current: Question? = @questions.first()
+pub live counts = tally(@review.cells, @specimen.synapses)
+pub live wired = wired_in(@counts)
+pub live loose_pieces = @review.cells.roots.count(root => root >= neurons.size)
+
+pub fn decide(answer: Answer) {
+  question = @current else return
+  (cell, piece) = names_of(@review.cells, question.join)
+  waiting = @questions.size
+  @review.decide(question.join, answer)
+  ruled_out = waiting - 1 - @questions.size
+  @news = match answer {
+    :join => "Joined {piece} to {cell}: {question.gain.with_noun("synapse", "synapses")} wired, "
+      + "{ruled_out.with_noun("question", "questions")} ruled out."
+    :reject => "Kept {piece} apart from {cell}."
+    :unsure => "Set aside {piece} and {cell}."
+  }
+}

@@ -1,0 +1,70 @@
+// The question that's being asked, its evidence, and the buttons that answer it.
+import icons { Icon }
+import ../names { names_of }
+import ../rules/queue { Question }
+import ../rules/review { Answer }
+import ../session
+import ../tissue/evidence { Evidence }
+
+pub view Heading(question: Question) {
+  (cell, piece) = names_of(session.review.cells, question.join)
+
+  <hgroup>
+    <h2 id="question">
+      "Does " <span class="second">{piece}</span> " continue " <span class="first">{cell}</span> "?"
+    </h2>
+    <p id="stake">
+      if question.gain == 0 {
+        "Joining them wouldn’t wire any synapses yet."
+      } else {
+        "Joining them would wire " <b>{question.gain.with_noun("synapse", "synapses")}</b> "."
+      }
+    </p>
+  </hgroup>
+}
+
+pub view Gauges(evidence: Evidence) {
+  <dl class="gauges">
+    <Gauge label="Direction" score={evidence.direction_score()}>
+      "{evidence.turn_in_degrees().to_fixed(0)}° turn"
+    </Gauge>
+    <Gauge label="Thickness" score={evidence.thickness_score()}>
+      "{(evidence.thickness_match * 100.0).to_fixed(0)}% alike"
+    </Gauge>
+    <Gauge label="Distance" score={evidence.distance_score()}>
+      "{evidence.gap.to_fixed(1)} µm gap"
+    </Gauge>
+  </dl>
+}
+
+type Rating = good | fair | poor
+
+fn rating_of(score: F64) -> Rating {
+  if score >= 0.8 { :good } else if score >= 0.5 { :fair } else { :poor }
+}
+
+view Gauge(label: Str, score: F64, children: view()) {
+  rating = rating_of(score)
+
+  <div class="gauge {rating.name}">
+    <dt>{label}</dt>
+    <dd class="rating">{rating.name}</dd>
+    <dd class="reading">children()</dd>
+    <dd class="meter" aria-hidden="true"><i style.width="{max(score * 100.0, 3.0)}%"></i></dd>
+  </div>
+}
+
+// The second click of a double click would answer a question that nobody has seen.
+fn answer_once(event: PointerEvent, answer: Answer) {
+  if event.click_count != 2 { session.decide(answer) }
+}
+
+pub view Answers() {
+  <div class="answers">
+    <button on.click={answer_once(event, :reject)}><Icon name={icons.x}/>"Reject"</button>
+    <button class="ghost" on.click={answer_once(event, :unsure)}>"Not sure"</button>
+    <button class="primary" on.click={answer_once(event, :join)}>
+      <Icon name={icons.link}/>"Join"
+    </button>
+  </div>
+}
