@@ -15,6 +15,18 @@
   --night: hsl(226 45% 6%);
 }
 
+/* The page is always dark, like the room that a microscope is in. */
+.dark, :root:has(.dark) {
+  --background: hsl(226 34% 10%);
+  --card: hsl(226 30% 13%);
+  --popover: hsl(226 30% 13%);
+  --muted: hsl(226 26% 17%);
+  --secondary: hsl(226 24% 20%);
+  --accent: hsl(226 26% 19%);
+  --border: hsl(226 24% 20%);
+  --muted-foreground: hsl(222 18% 70%);
+}
+
 .desk {
   display: grid;
   grid-template:

@@ -1,13 +1,14 @@
 import ./session
 import ./views/masthead { Masthead }
 import ./views/question { Answers, Gauges, Heading }
+import ./views/stage { Stage }
 
 view Page() {
   <main class="dark desk">
     <Masthead></Masthead>
     <section class="bench" aria-label="Question">
       if session.current is some(question) {
-        <Heading question={question}/>
+        <Stage><Heading question={question}/></Stage>
         <div class="decision">
           <Gauges evidence={session.specimen.evidence(question.join)}/>
           <Answers/>

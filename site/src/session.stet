@@ -1,13 +1,14 @@
 // The page's state. Only the specimen and the verdicts are kept, and every figure follows from
 // them.
 import ./names { names_of }
-import ./rules/queue { Question, rank }
+import ./rules/cells { Join }
+import ./rules/queue { Question, rank, rivals_of }
 import ./rules/review { Answer, Review }
 import ./rules/wiring { tally, wired_in }
 import ./tissue/anatomy { neurons }
-import ./tissue/specimen { generate }
+import ./tissue/specimen { first_specimen, generate }
 
-pub var specimen = generate(1)
+pub var specimen = generate(first_specimen)
 pub var review = Review(@specimen.piece_count, neurons.size)
 
 // What the last verdict did, in words.
@@ -15,6 +16,13 @@ pub var news = ""
 
 pub live questions = rank(@review, @specimen.candidates, @specimen.synapses)
 pub live current: Question? = @questions.first()
+
+pub live rivals: List<Join> = if @current is some(question) {
+  rivals_of(question.join, @questions)
+} else {
+  []
+}
+
 pub live counts = tally(@review.cells, @specimen.synapses)
 pub live wired = wired_in(@counts)
 pub live loose_pieces = @review.cells.roots.count(root => root >= neurons.size)

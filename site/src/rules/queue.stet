@@ -110,3 +110,9 @@ pub fn rank(review: Review, candidates: [Join], synapses: [Synapse]) -> List<Que
   questions.sort_by(question => -question.gain)
   questions
 }
+
+// The other questions that want one of this join's ends. At most one of them all can be right.
+pub fn rivals_of(join: Join, questions: [Question]) -> List<Join> {
+  ends = [join.a.id, join.b.id]
+  questions.map(it => it.join).filter(it => it != join and (ends.has(it.a.id) or ends.has(it.b.id)))
+}

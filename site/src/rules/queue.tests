@@ -41,3 +41,10 @@ test "no candidates or no synapses are fine" {
   expect rank(Review(5, 2), [], synapses).is_empty()
   expect rank(Review(5, 2), candidates, []).map(it => it.join) == candidates
 }
+
+test "rivals are the other questions that share an end" {
+  questions = [between(20, 0), between(30, 20), between(21, 0), between(22, 1)].map(
+    join => Question { join, gain: 0 }
+  )
+  expect rivals_of(between(20, 0), questions) == [between(30, 20), between(21, 0)]
+}

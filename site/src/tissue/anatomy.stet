@@ -9,14 +9,14 @@ pub table Region | label: Str            | center: Vector   | radii: Vector {
   lateral_horn   | "Lateral horn"        | at(48, 16, -4)   | at(16, 17, 14)
 }
 
-pub table Kind | label: Str                       | bodies_near: Vector {
-  receptor     | "olfactory receptor neuron"      | at(-76, -38, 14)
-  local        | "local neuron"                   | at(-44, -48, 2)
-  projection   | "projection neuron"              | at(-68, 2, 4)
-  kenyon       | "Kenyon cell"                    | at(-26, 50, -20)
-  feedback     | "anterior paired lateral neuron" | at(44, -34, 14)
-  output       | "mushroom body output neuron"    | at(-8, -44, 26)
-  horn         | "lateral horn neuron"            | at(74, 36, -4)
+pub table Kind | label: Str {
+  receptor     | "olfactory receptor neuron"
+  local        | "local neuron"
+  projection   | "projection neuron"
+  kenyon       | "Kenyon cell"
+  feedback     | "anterior paired lateral neuron"
+  output       | "mushroom body output neuron"
+  horn         | "lateral horn neuron"
 }
 
 // A synapse goes from an axon to a dendrite. The trunk that links a cell's arbors has none.
@@ -38,24 +38,24 @@ pub table arbors_of(kind: Kind) -> List<Arbor> {
   :horn       => [dendrite(:lateral_horn, 150), axon(:lateral_horn, 60)]
 }
 
-pub data Neuron { name: Text, kind: Kind }
+pub data Neuron { name: Text, kind: Kind, body_near: Vector }
 
 // These are in the order in which a smell passes through them.
 pub const neurons: List<Neuron> = [
-  Neuron { name: "ORN1", kind: :receptor },
-  Neuron { name: "ORN2", kind: :receptor },
-  Neuron { name: "LN", kind: :local },
-  Neuron { name: "PN1", kind: :projection },
-  Neuron { name: "PN2", kind: :projection },
-  Neuron { name: "PN3", kind: :projection },
-  Neuron { name: "KC1", kind: :kenyon },
-  Neuron { name: "KC2", kind: :kenyon },
-  Neuron { name: "KC3", kind: :kenyon },
-  Neuron { name: "KC4", kind: :kenyon },
-  Neuron { name: "APL", kind: :feedback },
-  Neuron { name: "MBO1", kind: :output },
-  Neuron { name: "MBO2", kind: :output },
-  Neuron { name: "LH1", kind: :horn },
-  Neuron { name: "LH2", kind: :horn },
-  Neuron { name: "LH3", kind: :horn },
+  Neuron { name: "ORN1", kind: :receptor, body_near: at(-70, -24, 12) },
+  Neuron { name: "ORN2", kind: :receptor, body_near: at(-66, -42, 10) },
+  Neuron { name: "LN", kind: :local, body_near: at(-44, -48, 2) },
+  Neuron { name: "PN1", kind: :projection, body_near: at(-66, -6, 2) },
+  Neuron { name: "PN2", kind: :projection, body_near: at(-58, 6, 8) },
+  Neuron { name: "PN3", kind: :projection, body_near: at(-45, 8, 12) },
+  Neuron { name: "KC1", kind: :kenyon, body_near: at(-40, 36, -14) },
+  Neuron { name: "KC2", kind: :kenyon, body_near: at(-28, 48, -16) },
+  Neuron { name: "KC3", kind: :kenyon, body_near: at(-10, 52, -18) },
+  Neuron { name: "KC4", kind: :kenyon, body_near: at(8, 49, -14) },
+  Neuron { name: "APL", kind: :feedback, body_near: at(46, -30, 14) },
+  Neuron { name: "MBO1", kind: :output, body_near: at(-6, -44, 20) },
+  Neuron { name: "MBO2", kind: :output, body_near: at(22, -45, 18) },
+  Neuron { name: "LH1", kind: :horn, body_near: at(48, 44, -6) },
+  Neuron { name: "LH2", kind: :horn, body_near: at(68, 34, 0) },
+  Neuron { name: "LH3", kind: :horn, body_near: at(72, 2, -4) },
 ]

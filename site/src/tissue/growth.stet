@@ -9,7 +9,7 @@ import ./vector { Vector, in_ball }
 const step_length = 0.7
 const twig_radius = 0.075
 
-pub const body_radius = 2.8
+pub const body_radius = 2.5
 
 // A point along a fiber. A node's parent is nearer the cell body, and comes before it in the list.
 pub data Node { position: Vector, parent: Size?, neuron: Size, role: Role, radius: F64 = 0.0 }
@@ -22,12 +22,11 @@ pub fn grow_all(edit rng: Rng) -> List<Node> {
 }
 
 fn grow_neuron(edit nodes: List<Node>, edit rng: Rng, neuron: Size) {
-  kind = neurons[neuron].kind
-  position = kind.bodies_near + in_ball(edit rng) * 11.0
+  position = neurons[neuron].body_near + in_ball(edit rng) * 3.0
   nodes.push(Node { position, parent: none, neuron, role: :trunk })
 
   var hub: Size = nodes.size - 1, last_region: Region? = none
-  for arbor in arbors_of(kind) {
+  for arbor in arbors_of(neurons[neuron].kind) {
     // All the cells that go from one region to another run side by side in a tract.
     if last_region is some(from) and from != arbor.region {
       for share in [0.3, 0.55, 0.7] {
@@ -97,7 +96,7 @@ fn thicken(edit nodes: List<Node>) {
   var twigs_fed = List.filled(nodes.size, 0.0)
   for i in reverse 0..nodes.size {
     fed = max(twigs_fed[i], 1.0)
-    nodes[i].radius = twig_radius * (0.8 * fed.sqrt().sqrt() + 0.2 * fed.sqrt())
+    nodes[i].radius = twig_radius * fed.sqrt().sqrt()
     if nodes[i].parent is some(parent) { twigs_fed[parent] += fed }
   }
 }

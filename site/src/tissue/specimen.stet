@@ -9,6 +9,9 @@ import ./tracing { LooseEnd, Tracing, trace }
 import ./vector { Vector }
 import ../rules/wiring { Synapse }
 
+// Newcomers get this seed, whose first questions are a gentle mix of true and false.
+pub const first_specimen = 4
+
 const contact_reach = 1.3
 const least_fit = 0.04
 const decoys_per_end = 2
@@ -17,6 +20,8 @@ pub data Specimen {
   nodes: List<Node>,
   piece_of: List<Size>,
   piece_count: Size,
+  // The node that is each neuron's cell body.
+  bodies: List<Size>,
   ends: List<LooseEnd>,
   synapses: List<Synapse>,
   synapse_sites: List<Vector>,
@@ -34,6 +39,7 @@ pub fn generate(seed: Int) -> Specimen {
     synapse_sites: contacts.map(
       ((from, to)) => nodes[from].position.toward(nodes[to].position, 0.5)
     ),
+    bodies: List.filled_by(neurons.size, neuron => piece_of.find(neuron) else panic("no body")),
     nodes,
     piece_of,
     piece_count,

@@ -2,10 +2,10 @@ import ../rules/review { Review }
 import ../rules/wiring { tally }
 
 // Saved verdicts name ends by their numbers. If this fails, they no longer mean what they did.
-test "specimen 1 is what it has always been" {
-  specimen = generate(1)
-  expect (specimen.piece_count, specimen.ends.size) == (2270, 7771)
-  expect (specimen.synapses.size, specimen.candidates.size) == (3546, 4987)
+test "the first specimen is what it has always been" {
+  specimen = generate(first_specimen)
+  expect (specimen.piece_count, specimen.ends.size) == (2273, 7773)
+  expect (specimen.synapses.size, specimen.candidates.size) == (3350, 5168)
 }
 
 test "candidates are different pairs of nearby ends, on different pieces" (seed: u16) {

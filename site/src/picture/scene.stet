@@ -1,0 +1,100 @@
+// What a picture shows, and in which colors, from wherever it's seen.
+import ../names { facing }
+import ../rules/cells { Cells, Join }
+import ../tissue/anatomy { neurons }
+import ../tissue/specimen { Specimen }
+import ../tissue/vector { Vector }
+
+// Each tier is drawn over the one before, so that nothing hides the cells that matter. The backdrop
+// is flat, and is only drawn near the depth that's in focus.
+pub type Tier = backdrop | support | lead
+
+pub data Ink { hue: F64, saturation: F64, lightness: F64, tier: Tier = :lead }
+
+// These match the style sheet's colors for the two sides of a question.
+pub const first = Ink { hue: 194, saturation: 95, lightness: 56 }
+pub const second = Ink { hue: 36, saturation: 100, lightness: 56 }
+const rival = Ink { hue: 250, saturation: 24, lightness: 44, tier: :support }
+const backdrop = Ink { hue: 222, saturation: 32, lightness: 21, tier: :backdrop }
+
+pub data Label { position: Vector, text: Text, ink: Ink }
+
+pub data Scene {
+  inks: List<Ink>,
+  // For each piece, the position of its ink in `inks`.
+  ink_of: List<Size>,
+  joins: List<Join>,
+  synapses: List<Vector> = [],
+  labels: List<Label> = [],
+  gap: (Vector, Vector)? = none,
+}
+
+// Neighbors in the list, which share a region, get hues that are far apart.
+pub fn ink_for(neuron: Size) -> Ink {
+  Ink { hue: (F64(neuron) * 137.5 + 20.0).floor_mod(360.0), saturation: 85, lightness: 64 }
+}
+
+// The two cells that a join would link, and the pieces that compete for the same ends.
+pub fn of_question(specimen: Specimen, cells: Cells, join: Join, rivals: [Join]) -> Scene {
+  Join { a, b } = facing(cells, join)
+  rival_pieces = rivals.flat_map(other => [other.a.piece, other.b.piece])
+  (first_root, second_root) = (cells.roots[a.piece], cells.roots[b.piece])
+  (from, to) = (specimen.tip(a), specimen.tip(b))
+  Scene {
+    inks: [first, second, rival, backdrop],
+    ink_of: List.filled_by(specimen.piece_count, piece => {
+      root = cells.roots[piece]
+      if root == first_root {
+        0
+      } else if root == second_root {
+        1
+      } else if rival_pieces.has(piece) {
+        2
+      } else {
+        3
+      }
+    }),
+    joins: cells.joins,
+    synapses: sites_where(
+      specimen,
+      cells,
+      (pre, post) => pre == second_root or post == second_root,
+    ),
+    gap: (from.position, to.position),
+  }
+}
+
+// Every cell in a color of its own, among the pieces that are still loose.
+pub fn of_brain(specimen: Specimen, cells: Cells, join: Join?) -> Scene {
+  Scene {
+    inks: List.filled_by(neurons.size, neuron => ink_for(neuron))
+      + [Ink { ..backdrop, lightness: 30 }],
+    ink_of: cells.roots.map(root => min(root, neurons.size)),
+    joins: cells.joins,
+    labels: specimen.bodies.map(
+      body => label_for(specimen, body, ink_for(specimen.nodes[body].neuron))
+    ),
+    gap: join.map(it => (specimen.tip(it.a).position, specimen.tip(it.b).position)),
+  }
+}
+
+fn label_for(specimen: Specimen, body: Size, ink: Ink) -> Label {
+  node = specimen.nodes[body]
+  Label { position: node.position, text: neurons[node.neuron].name, ink }
+}
+
+// The synapses for which `is_wanted` holds of the sending cell's root and the receiving cell's.
+fn sites_where(
+  specimen: Specimen,
+  cells: Cells,
+  is_wanted: fn(Size, Size) -> Bool,
+) -> List<Vector> {
+  var sites = List<Vector>()
+  for i, synapse in specimen.synapses {
+    if is_wanted(cells.roots[synapse.from], cells.roots[synapse.to]) {
+      sites.push(specimen.synapse_sites[i])
+    }
+  }
+
+  sites
+}
