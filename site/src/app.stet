@@ -1,3 +1,4 @@
+import widgets/tooltips { Tooltips }
 import ./session
 import ./views/masthead { Masthead }
 import ./views/question { Answers, Gauges, Heading }
@@ -16,5 +17,6 @@ view Page() {
         </div>
       }
     </section>
+    <Tooltips/>
   </main>
 }

@@ -1,0 +1,85 @@
+import test_tabs { BrowserTab, css, open_blank_tab, open_tab, wait }
+
+with test_tabs
+
+const picture = css("#picture")
+
+fn open_still() -> BrowserTab {
+  tab = open_blank_tab()
+  tab.set_reduced_motion(true)
+  tab.visit("/")
+  wait(50ms)
+  tab
+}
+
+type Seen = blue | orange | other
+
+// The first question's ends are 0.41 µm to each side of the middle, and the left one is 0.44 µm
+// above it. This looks just beyond an end, clear of the dotted line. The view is 9 µm across.
+fn color_near_end(tab: BrowserTab, right: F64, down: F64) -> Seen {
+  box = tab.bounding_box(picture)
+  scale = min(box.width, box.height) / 9.0
+  color = tab.color_at(
+    picture,
+    box.width / 2.0 + right * 0.48 * scale,
+    box.height / 2.0 + down * 0.53 * scale,
+  )
+  if color.b > color.r + 100 { :blue } else if color.r > color.b + 100 { :orange } else { :other }
+}
+
+fn drag_right(tab: BrowserTab, pixels: F64) {
+  tab.point_at(picture, 20, 200)
+  tab.pointer_down()
+  tab.point_at(picture, 20.0 + pixels, 200)
+  tab.pointer_up()
+}
+
+test "the two ends are drawn in the question's colors, and half a turn swaps their sides" {
+  tab = open_still()
+  expect color_near_end(tab, -1, -1) == :blue and color_near_end(tab, 1, 1) == :orange
+  drag_right(tab, 393)
+  expect color_near_end(tab, 1, -1) == :blue and color_near_end(tab, -1, 1) == :orange
+
+  tab.click("Ends")
+  expect color_near_end(tab, -1, -1) == :blue
+}
+
+test "the arrow keys turn the picture too" {
+  tab = open_still()
+  for _ in 0..16 { tab.press_in(picture, "left") }
+  expect color_near_end(tab, 1, -1) == :blue
+}
+
+test "a drag that's interrupted doesn't stick to the pointer" {
+  tab = open_still()
+  tab.finger_down(picture, 20, 200)
+  tab.cancel_touch()
+  tab.finger_down(picture, 20, 200)
+  tab.finger_move(picture, 413, 200)
+  tab.finger_up()
+  tab.point_at(picture, 200, 100)
+  expect color_near_end(tab, 1, -1) == :blue
+}
+
+test "the scale bar is as long as it says" {
+  tab = open_still()
+  side = min(tab.bounding_box(picture).width, tab.bounding_box(picture).height)
+  expect tab.texts(css(".scale")) == ["2 µm"]
+  expect tab.bounding_box(css(".scale")).width.is_near(side * 2.0 / 9.0, 1.0)
+  tab.scroll_by(picture, 0, 5000)
+  expect tab.bounding_box(css(".scale")).width < side * 1.8 / 9.0
+  tab.click("Brain")
+  expect tab.texts(css(".scale")) == ["20 µm"]
+  expect tab.bounding_box(css(".scale")).width.is_near(side * 20.0 / 156.0, 1.0)
+}
+
+test "the camera flies in from the whole brain, and a drag on the way stops only the rocking" {
+  tab = open_tab("/")
+  tab.set_frame_rate(10)
+  expect tab.texts(css(".scale")) == ["20 µm"]
+  expect tab.attribute("Rock to show depth", "aria-pressed") == "true"
+  drag_right(tab, 393)
+  wait(3s)
+  expect tab.attribute("Rock to show depth", "aria-pressed") == "false"
+  expect color_near_end(tab, 1, -1) == :blue
+}
