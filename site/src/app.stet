@@ -3,6 +3,7 @@ import ./session
 import ./views/masthead { Masthead }
 import ./views/question { Answers, Gauges, Heading }
 import ./views/stage { Stage }
+import ./views/wiring { Wiring }
 
 view Page() {
   <main class="dark desk">
@@ -17,6 +18,7 @@ view Page() {
         </div>
       }
     </section>
+    <Wiring/>
     <Tooltips/>
   </main>
 }

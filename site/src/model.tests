@@ -46,3 +46,12 @@ pub fn queue(specimen: Specimen, joins: [Join], dismissed: [Join] = []) -> List<
     .map(join => (join, wired(specimen, joins + [join]) - before))
     .sorted_by(((_, gain)) => -gain)
 }
+
+// The wiring table, row after row, with the loose pieces last.
+pub fn table(specimen: Specimen, joins: [Join]) -> List<Int> {
+  line = labels(specimen, joins).map(label => min(label, body_count))
+  List.filled_by(
+    17 * 17,
+    i => Int(specimen.synapses.count(it => line[it.from] == i / 17 and line[it.to] == i % 17)),
+  )
+}

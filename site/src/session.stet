@@ -2,6 +2,7 @@
 // them.
 import ./names { names_of }
 import ./rules/cells { Join }
+import ./rules/connections { list_connections }
 import ./rules/queue { Question, rank, rivals_of }
 import ./rules/review { Answer, Review }
 import ./rules/wiring { tally, wired_in }
@@ -26,6 +27,14 @@ pub live rivals: List<Join> = if @current is some(question) {
 pub live counts = tally(@review.cells, @specimen.synapses)
 pub live wired = wired_in(@counts)
 pub live loose_pieces = @review.cells.roots.count(root => root >= neurons.size)
+
+pub live counts_if_joined = {
+  var trial = copy @review
+  if @current is some(question) { trial.decide(question.join, :join) }
+  tally(trial.cells, @specimen.synapses)
+}
+
+pub live connections = list_connections(@counts, @counts_if_joined)
 
 pub fn decide(answer: Answer) {
   question = @current else return

@@ -1,0 +1,40 @@
+import test_tabs { BrowserTab, css, open_tab }
+import ../model
+import ../tissue/specimen { first_specimen, generate }
+
+with test_tabs
+
+fn shown_table(tab: BrowserTab) -> List<Int> {
+  tab.texts(css(".matrix tbody td")).map(text => if text == "" { 0 } else { text.to_int() else -1 })
+}
+
+test "the table follows each verdict, and always holds every synapse" {
+  specimen = generate(first_specimen)
+  (join, _) = model.queue(specimen, [])[0]
+  tab = open_tab("/")
+  expect shown_table(tab) == model.table(specimen, [])
+  tab.click("Join")
+  expect shown_table(tab) == model.table(specimen, [join])
+  tab.click("Reject")
+  expect shown_table(tab) == model.table(specimen, [join])
+  expect shown_table(tab).sum() == 3350
+}
+
+test "the preview marks and lists just what the join then changes" {
+  tab = open_tab("/")
+  names = tab.texts(css(".matrix tbody th"))
+  expect names[6] == "KC1" and tab.texts(css(".matrix thead th")) == names
+  for _ in 0..12 {
+    (before, listed) = (shown_table(tab), tab.texts(css(".changes li")))
+    marked = tab.count(css(".changing"))
+    tab.click("Join")
+    var expected = List<Text>()
+    for i, count in shown_table(tab) {
+      if i / 17 == 16 or i % 17 == 16 or count == before[i] { continue }
+      outcome = if before[i] == 0 { "new" } else { "to {count}" }
+      expected.push("{names[i / 17]} → {names[i % 17]} +{count - before[i]} {outcome}")
+    }
+
+    expect listed.sorted() == expected.sorted() and marked == expected.size and marked > 0
+  }
+}
