@@ -37,6 +37,6 @@
   min-height: 36rem;
 }
 
-.bench { grid-area: bench; display: grid; grid-template-rows: minmax(0, 1fr) auto; }
-.decision { display: grid; gap: 0.8rem; padding: 0.9rem 1.1rem 0.6rem; border-top: 1px solid var(--border); }
+.bench { grid-area: bench; display: grid; grid-template: minmax(0, 1fr) auto / minmax(0, 1fr); }
+.decision { display: grid; grid-template-columns: minmax(0, 1fr); gap: 0.55rem; padding: 0.8rem 1.1rem 0.5rem; border-top: 1px solid var(--border); }
 .news { margin: 0; min-height: 1.5em; font-size: 0.85rem; text-align: center; color: var(--muted-foreground); }

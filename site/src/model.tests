@@ -1,6 +1,7 @@
 // A slow and obvious version of the rules, written from the brief, to compare the page with. It
 // shares only the specimen with the real code.
 import ./rules/cells { Join }
+import ./tissue/anatomy { neurons }
 import ./tissue/specimen { Specimen }
 
 pub const body_count = 16
@@ -54,4 +55,12 @@ pub fn table(specimen: Specimen, joins: [Join]) -> List<Int> {
     17 * 17,
     i => Int(specimen.synapses.count(it => line[it.from] == i / 17 and line[it.to] == i % 17)),
   )
+}
+
+// What the page should call a join, such as "KC1 + piece 1057".
+pub fn title(specimen: Specimen, joins: [Join], join: Join) -> Text {
+  label = labels(specimen, joins)
+  [label[join.a.piece], label[join.b.piece]].sorted()
+    .map(it => if it < body_count { neurons[it].name } else { "piece {it}" })
+    .join(" + ")
 }

@@ -21,3 +21,8 @@ pub fn names_of(cells: Cells, join: Join) -> (Text, Text) {
   shown = facing(cells, join)
   (name_of(cells, shown.a.piece), name_of(cells, shown.b.piece))
 }
+
+pub fn title_of(cells: Cells, join: Join) -> Text {
+  (cell, piece) = names_of(cells, join)
+  "{cell} + {piece}"
+}

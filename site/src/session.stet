@@ -12,11 +12,19 @@ import ./tissue/specimen { first_specimen, generate }
 pub var specimen = generate(first_specimen)
 pub var review = Review(@specimen.piece_count, neurons.size)
 
+// A question that the researcher has picked, to answer before the top one.
+var chosen: Join? = none
+
+// The queue as it was before the last verdict, for showing how it has changed.
+pub var gains_before: Map<Join, Int>? = none
+
 // What the last verdict did, in words.
 pub var news = ""
 
 pub live questions = rank(@review, @specimen.candidates, @specimen.synapses)
-pub live current: Question? = @questions.first()
+
+pub live current: Question? =
+  @questions.first_where(it => it.join == @chosen) else @questions.first()
 
 pub live rivals: List<Join> = if @current is some(question) {
   rivals_of(question.join, @questions)
@@ -36,10 +44,16 @@ pub live counts_if_joined = {
 
 pub live connections = list_connections(@counts, @counts_if_joined)
 
+pub fn choose(join: Join) { @chosen = join }
+
+fn remember_queue() { @gains_before = Map.of(@questions, it => (it.join, it.gain)) }
+
 pub fn decide(answer: Answer) {
   question = @current else return
   (cell, piece) = names_of(@review.cells, question.join)
   waiting = @questions.size
+  remember_queue()
+  @chosen = none
   @review.decide(question.join, answer)
   ruled_out = waiting - 1 - @questions.size
   @news = match answer {

@@ -16,6 +16,11 @@ hgroup b { color: var(--synapse); }
 .meter { grid-column: 1 / -1; height: 5px; border-radius: 3px; background: var(--border); }
 .meter i { display: block; height: 100%; border-radius: 3px; background: var(--tone); transition: width 0.4s; }
 
+.rivals { display: flex; align-items: center; gap: 0.4rem; height: 1.9rem; overflow-x: auto; scrollbar-width: none; white-space: nowrap; }
+.rivals span { font-size: 0.8rem; color: var(--muted-foreground); }
+.rivals button { flex: none; font-size: 0.8rem; color: hsl(250 70% 84%); background: hsl(250 24% 24%); }
+.rivals button:hover { background: hsl(250 24% 32%); }
+
 .answers { display: grid; grid-template-columns: 1fr auto 1fr; gap: 0.6rem; }
 .answers button { min-height: 2.75rem; font-size: 1rem; justify-content: center; }
 

@@ -1,6 +1,6 @@
 // The question that's being asked, its evidence, and the buttons that answer it.
 import icons { Icon }
-import ../names { names_of }
+import ../names { names_of, title_of }
 import ../rules/queue { Question }
 import ../rules/review { Answer }
 import ../session
@@ -51,6 +51,24 @@ view Gauge(label: Str, score: F64, children: view()) {
     <dd class="rating">{rating.name}</dd>
     <dd class="reading">children()</dd>
     <dd class="meter" aria-hidden="true"><i style.width="{max(score * 100.0, 3.0)}%"></i></dd>
+  </div>
+}
+
+// The hardest questions are settled by comparing them with their rivals.
+pub view Rivals() {
+  <div class="rivals" role="group" aria-label="Rivals">
+    <span>
+      if session.rivals.is_empty() {
+        "No other question wants these ends."
+      } else {
+        "Rivals for these ends"
+      }
+    </span>
+    for rival in session.rivals key (rival.a.id, rival.b.id) {
+      <button class="small" on.click={session.choose(rival)}>
+        {title_of(session.review.cells, rival)}
+      </button>
+    }
   </div>
 }
 

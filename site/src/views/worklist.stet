@@ -1,0 +1,59 @@
+// The queue of questions, under a small map of the brain.
+import ./picture { Picture }
+import ../names { title_of }
+import ../picture/framing { whole_brain }
+import ../picture/camera { Camera }
+import ../picture/scene { Scene, of_brain }
+import ../rules/queue { Question }
+import ../session
+import ../viewer
+
+pub view Worklist() {
+  <section class="worklist" aria-label="Work">
+    <Locator/>
+    <div class="scroller"><Queue/></div>
+  </section>
+}
+
+view Locator() {
+  live brain = of_brain(session.specimen, session.review.cells, session.current?.join)
+
+  <button class="plain locator" aria-label="Show the whole brain" on.click={viewer.frame(:brain)}>
+    <Picture
+      aria-label="Where the question is in the brain"
+      scene={Scene { ..@brain, labels: [] }}
+      camera={Camera { ..whole_brain, span: 116.0 }}
+    />
+  </button>
+}
+
+view Queue() {
+  live top_gain = session.questions.first()?.gain else 0
+
+  if session.questions.is_empty() { <p class="empty">"No questions are left."</p> }
+  <ol id="queue" aria-label="Queue">
+    for question in session.questions key (question.join.a.id, question.join.b.id) row_height 36 {
+      <li><QueueRow question={question} top_gain={@top_gain}/></li>
+    }
+  </ol>
+}
+
+view QueueRow(question: Question, top_gain: Int) {
+  <button
+    class="plain question"
+    aria-current={session.current == question}
+    style.background-size="{100 * question.gain / max(top_gain, 1)}% 2px"
+    on.click={session.choose(question.join)}
+  >
+    <span class="title">{title_of(session.review.cells, question.join)}</span>
+    if movement_of(question) is some(movement) { " " <small class="moved">{movement}</small> }
+    " " <b class="gain">"+{question.gain}"</b>
+  </button>
+}
+
+fn movement_of(question: Question) -> Text? {
+  before = (try session.gains_before).get(question.join) else return "back"
+  if question.gain > before { return "▲ {question.gain - before}" }
+  if question.gain < before { return "▼ {before - question.gain}" }
+  none
+}
