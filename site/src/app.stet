@@ -1,3 +1,4 @@
+import icons { Icon }
 import widgets/tooltips { Tooltips }
 import ./session
 import ./views/masthead { Masthead }
@@ -8,7 +9,15 @@ import ./views/worklist { Worklist }
 
 view Page() {
   <main class="dark desk">
-    <Masthead></Masthead>
+    <Masthead>
+      <button
+        class="ghost"
+        disabled={session.review.verdicts.is_empty()}
+        on.click={session.undo_last()}
+      >
+        <Icon name={icons.undo_2}/> "Undo"
+      </button>
+    </Masthead>
     <Worklist/>
     <section class="bench" aria-label="Question">
       if session.current is some(question) {

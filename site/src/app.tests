@@ -30,7 +30,7 @@ test "joining wires the synapses that it promised, and says what it ruled out" {
   expect tab.texts(css("#wired")) == ["{310 + 166} of 3,350 synapses wired"]
   expect tab.texts(css("#loose")) == ["2,256 loose pieces"]
   expect tab.texts(css(".news"))
-    == ["Joined piece 1057 to KC1: 166 synapses wired, 2 questions ruled out."]
+    == ["Joined piece 1057 to KC1: 166 synapses wired, 2 other questions ruled out."]
 }
 
 test "any other answer wires nothing, and moves on to the piece's rival" {

@@ -26,3 +26,13 @@ pub fn title_of(cells: Cells, join: Join) -> Text {
   (cell, piece) = names_of(cells, join)
   "{cell} + {piece}"
 }
+
+// This names the two pieces by their own numbers too, as in "KC3 + piece 412 of KC1".
+pub fn full_title_of(cells: Cells, join: Join) -> Text {
+  [join.a.piece, join.b.piece].sorted().map(piece => full_name_of(cells, piece)).join(" + ")
+}
+
+fn full_name_of(cells: Cells, piece: Size) -> Text {
+  if piece < cells.body_count { return name_of(cells, piece) }
+  if cells.has_body(piece) { "piece {piece} of {name_of(cells, piece)}" } else { "piece {piece}" }
+}

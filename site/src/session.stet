@@ -1,5 +1,6 @@
 // The page's state. Only the specimen and the verdicts are kept, and every figure follows from
 // them.
+import ./history { find_ruled_out }
 import ./names { names_of }
 import ./rules/cells { Join }
 import ./rules/connections { list_connections }
@@ -32,6 +33,10 @@ pub live rivals: List<Join> = if @current is some(question) {
   []
 }
 
+// Those that the last verdict ruled out are first.
+pub live ruled_out =
+  find_ruled_out(@review, @specimen.candidates).sorted_by(it => @gains_before?.has(it.join) != true)
+
 pub live counts = tally(@review.cells, @specimen.synapses)
 pub live wired = wired_in(@counts)
 pub live loose_pieces = @review.cells.roots.count(root => root >= neurons.size)
@@ -51,15 +56,42 @@ fn remember_queue() { @gains_before = Map.of(@questions, it => (it.join, it.gain
 pub fn decide(answer: Answer) {
   question = @current else return
   (cell, piece) = names_of(@review.cells, question.join)
-  waiting = @questions.size
+  ruled_out_before = @ruled_out.size
   remember_queue()
-  @chosen = none
   @review.decide(question.join, answer)
-  ruled_out = waiting - 1 - @questions.size
+  @chosen = none
   @news = match answer {
-    :join => "Joined {piece} to {cell}: {question.gain.with_noun("synapse", "synapses")} wired, "
-      + "{ruled_out.with_noun("question", "questions")} ruled out."
+    :join => "Joined {piece} to {cell}: {effects(question.gain, "wired", @ruled_out.size - ruled_out_before, "ruled out")}."
     :reject => "Kept {piece} apart from {cell}."
     :unsure => "Set aside {piece} and {cell}."
+  }
+}
+
+// Takes back any verdict, and asks its question again.
+pub fn undo(join: Join) {
+  answer = copy (@review.verdicts.get(join) else return)
+  (wired_before, ruled_out_before) = (@wired, @ruled_out.size)
+  remember_queue()
+  @review.undo(join)
+  @chosen = join
+  @news = if answer == :join {
+    "Undid the join: {effects(wired_before - @wired, "loose again", ruled_out_before - @ruled_out.size, "back")}."
+  } else if @review.is_open(join) {
+    "Undid the verdict, and the question is open again."
+  } else {
+    "Undid the verdict, but a later join rules that question out."
+  }
+}
+
+pub fn undo_last() {
+  if @review.verdicts.keys().last() is some(join) { undo(join) }
+}
+
+fn effects(synapses: Int, synapse_fate: Str, questions: Int, question_fate: Str) -> Text {
+  first = "{synapses.with_noun("synapse", "synapses")} {synapse_fate}"
+  if questions == 0 {
+    first
+  } else {
+    "{first}, {questions.with_noun("other question", "other questions")} {question_fate}"
   }
 }

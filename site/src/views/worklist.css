@@ -9,8 +9,20 @@
 .locator { display: block; flex: none; width: 100%; padding: 0; border-radius: 0; background: var(--night); cursor: zoom-in; }
 .locator :global(canvas) { display: block; width: 100%; height: clamp(9rem, 14vw, 16rem); }
 
-.scroller { flex: 1; min-height: 0; overflow-y: auto; scrollbar-width: thin; }
-ol, ul { list-style: none; margin: 0; padding: 0.4rem 0.5rem; }
+.piles { display: grid; flex: none; grid-template-columns: repeat(3, 1fr); gap: 0; }
+
+.piles :global([role="tab"]) {
+  flex-direction: column;
+  gap: 0;
+  height: auto;
+  padding: 0.45rem 0;
+  font-size: 0.8rem;
+  line-height: 1.3;
+}
+
+.piles b { font-size: 1rem; }
+.scroller { margin: 0; padding: 0; flex: 1; min-height: 0; overflow-y: auto; scrollbar-width: thin; }
+ol { list-style: none; margin: 0; padding: 0.4rem 0.5rem; }
 li { margin: 0; font-size: 0.85rem; }
 
 .question {

@@ -1,5 +1,7 @@
-// The queue of questions, under a small map of the brain.
+// The questions that are open, ruled out and answered, under a small map of the brain.
+import widgets/tabs
 import ./picture { Picture }
+import ./verdicts { RuledOutList, Verdicts }
 import ../names { title_of }
 import ../picture/framing { whole_brain }
 import ../picture/camera { Camera }
@@ -8,10 +10,44 @@ import ../rules/queue { Question }
 import ../session
 import ../viewer
 
+table Pile  | label: Str {
+  queue     | "Queue"
+  ruled_out | "Ruled out"
+  verdicts  | "Verdicts"
+}
+
+fn size_of(pile: Pile) -> Int {
+  match pile {
+    :queue => session.questions.size
+    :ruled_out => session.ruled_out.size
+    :verdicts => session.review.verdicts.size
+  }
+}
+
 pub view Worklist() {
+  var pile = Pile.queue
+
   <section class="worklist" aria-label="Work">
     <Locator/>
-    <div class="scroller"><Queue/></div>
+    <tabs.Tabs
+      id="piles"
+      class="piles"
+      aria-label="Questions"
+      items={Pile.all}
+      selected={@pile}
+      on.select={@pile = value}
+    >
+      view label(it) {
+        <b>{size_of(it).with_commas()}</b> " " <span>{it.label}</span>
+      }
+    </tabs.Tabs>
+    <tabs.Panel id="piles" class="scroller" key={@pile}>
+      match @pile {
+        :queue => <Queue/>
+        :ruled_out => <RuledOutList/>
+        :verdicts => <Verdicts/>
+      }
+    </tabs.Panel>
   </section>
 }
 

@@ -56,3 +56,65 @@ test "a rival can be compared with the question, and leads back to it" {
   tab.click(css(".rivals button", text: "KC1 + piece 1057"))
   expect tab.texts(css("#question")) == ["Does piece 1057 continue KC1?"]
 }
+
+fn pile_sizes(tab: BrowserTab) -> List<Text> { tab.texts(css(".piles b")) }
+fn open_pile(tab: BrowserTab, label: Str) { tab.click(css(".piles span", text: label)) }
+
+test "questions that a join makes impossible leave the queue, and return when it's undone" {
+  tab = open_tab("/")
+  at_first = tab.texts(css("#queue .title"))[..10].list()
+  expect at_first.has("KC3 + piece 1057") and pile_sizes(tab) == ["5,168", "0", "0"]
+  expect tab.is_disabled("Undo")
+
+  tab.click("Join")
+  expect not tab.texts(css("#queue .title")).has("KC3 + piece 1057")
+  expect pile_sizes(tab) == ["5,165", "2", "1"]
+  open_pile(tab, "Ruled out")
+  expect tab.texts(css("#ruled-out .title")).has("KC3 + piece 1057 of KC1")
+  expect tab.texts(css("#ruled-out small")).all(text => text == "One of its ends is already joined")
+
+  tab.click("Undo")
+  expect tab.texts(css(".news"))
+    == ["Undid the join: 166 synapses loose again, 2 other questions back."]
+  expect tab.count(css("#ruled-out li")) == 0 and pile_sizes(tab) == ["5,168", "0", "0"]
+  open_pile(tab, "Queue")
+  expect tab.texts(css("#queue .title"))[..10] == at_first
+  expect tab.texts(css(".moved"))[..2] == ["back", "back"]
+}
+
+test "an early verdict can be undone without the later ones" {
+  set_time_limit(120s)
+  specimen = generate(first_specimen)
+  second = model.queue(specimen, [model.queue(specimen, [])[0].0])[0].0
+  tab = open_tab("/")
+  tab.click("Join")
+  tab.click("Join")
+  open_pile(tab, "Verdicts")
+  expect tab.texts(css("#verdicts .title")) == ["KC3 + piece 1318", "KC1 + piece 1057"]
+  tab.click("Undo KC1 + piece 1057")
+  expect tab.texts(css("#verdicts .title")) == ["KC3 + piece 1318"]
+  expect tab.texts(css("#question")) == ["Does piece 1057 continue KC1?"]
+  expect tab.texts(css("#wired b")) == ["{model.wired(specimen, [second])}"]
+  open_pile(tab, "Queue")
+  expect_queue(tab, specimen, [second])
+}
+
+test "a rejected question whose end has since been joined doesn't return to the queue" {
+  tab = open_tab("/")
+  tab.click("Reject")
+  tab.click("Join")
+  open_pile(tab, "Verdicts")
+  expect tab.texts(css("#verdicts .outcome")) == ["Joined", "Rejected"]
+  tab.click("Undo KC1 + piece 1057")
+  expect tab.texts(css(".news")) == ["Undid the verdict, but a later join rules that question out."]
+  expect not tab.has_text(css("#question"), "1057")
+}
+
+test "a double click on a row's Undo takes back one verdict" {
+  tab = open_tab("/")
+  tab.click("Join")
+  tab.click("Join")
+  open_pile(tab, "Verdicts")
+  tab.double_click("Undo KC3 + piece 1318")
+  expect tab.texts(css("#verdicts .title")) == ["KC1 + piece 1057"]
+}

@@ -1,0 +1,23 @@
+import ./rules/helpers { between }
+
+test "verdicts keep the titles of their questions" {
+  var review = Review(4, 2)
+  review.decide(between(30, 20), :join)
+  review.decide(between(31, 0), :reject)
+  review.decide(between(32, 10), :join)
+  expect past_verdicts(review).map(it => it.title)
+    == ["ORN2 + piece 2", "ORN1 + piece 2", "piece 2 + piece 3"]
+}
+
+test "each ruled out candidate has its reason" {
+  var review = Review(4, 2)
+  review.decide(between(20, 11), :reject)
+  review.decide(between(20, 0), :join)
+  candidates = [
+    between(20, 0), between(20, 11), between(20, 30), between(21, 1), between(21, 10),
+    between(21, 30),
+  ]
+  expect find_ruled_out(review, candidates).map(it => (it.join, it.obstacle)) == [
+    (between(20, 30), :end_taken), (between(21, 1), :closes_loop), (between(21, 10), :two_bodies),
+  ]
+}

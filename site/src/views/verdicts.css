@@ -1,0 +1,17 @@
+ol, ul { list-style: none; margin: 0; padding: 0 0.5rem; }
+
+li {
+  display: flex;
+  align-items: center;
+  justify-content: space-between;
+  min-height: 50px;
+  margin: 0;
+  padding: 0.2rem 0.2rem 0.2rem 0.5rem;
+  border-bottom: 1px solid var(--muted);
+  font-size: 0.85rem;
+}
+
+.title { display: block; }
+small { font-size: 0.75rem; color: var(--muted-foreground); }
+.outcome.join { color: var(--first); }
+.hint { margin: 1rem; font-size: 0.85rem; color: var(--muted-foreground); }

@@ -1,0 +1,67 @@
+// The verdicts so far, and the questions that they have ruled out.
+import icons { Icon }
+import ../history { PastVerdict, past_verdicts }
+import ../names { full_title_of }
+import ../rules/cells { Obstacle }
+import ../rules/review { Answer }
+import ../session
+
+table outcome_of(answer: Answer) -> Str {
+  :join   => "Joined"
+  :reject => "Rejected"
+  :unsure => "Not sure"
+}
+
+table reason_for(obstacle: Obstacle) -> Str {
+  :end_taken   => "One of its ends is already joined"
+  :closes_loop => "It would make a loop"
+  :two_bodies  => "It would link two cell bodies"
+}
+
+pub view Verdicts() {
+  live past = past_verdicts(session.review)
+
+  if @past.is_empty() {
+    <p class="hint">"Your verdicts will be listed here, and you can undo any of them."</p>
+  }
+  <ol id="verdicts" aria-label="Verdicts" tabindex="-1">
+    for verdict in @past key (verdict.join.a.id, verdict.join.b.id) row_height 50 {
+      <li><VerdictRow verdict={verdict}/></li>
+    }
+  </ol>
+}
+
+view VerdictRow(verdict: PastVerdict) {
+  <div>
+    <span class="title">{verdict.title}</span>
+    <small class="outcome {verdict.answer.name}">{outcome_of(verdict.answer)}</small>
+  </div>
+
+  // A double click's second half would land on the row that moves up into this one's place.
+  <button
+    class="ghost icon small"
+    aria-label="Undo {verdict.title}"
+    data-tip="Undo this verdict"
+    on.click={if event.click_count != 2 { session.undo(verdict.join) }}
+  >
+    <Icon name={icons.undo_2}/>
+  </button>
+}
+
+pub view RuledOutList() {
+  if session.ruled_out.is_empty() {
+    <p class="hint">
+      "A join can make other questions impossible. They wait here, and return to the queue if it’s undone."
+    </p>
+  }
+  <ul id="ruled-out" aria-label="Ruled out">
+    for it in session.ruled_out key (it.join.a.id, it.join.b.id) row_height 50 {
+      <li>
+        <div>
+          <span class="title">{full_title_of(session.review.cells, it.join)}</span>
+          <small>{reason_for(it.obstacle)}</small>
+        </div>
+      </li>
+    }
+  </ul>
+}
