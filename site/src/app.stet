@@ -1,36 +1,80 @@
 import icons { Icon }
+import widgets/dialog
 import widgets/tooltips { Tooltips }
+import ./commands { Action, action_for }
 import ./session
+import ./viewer
+import ./views/help { HelpDialog }
 import ./views/masthead { Masthead }
-import ./views/question { Answers, Gauges, Heading, Rivals }
+import ./views/question { Answers, Finished, Gauges, Heading, Rivals }
+import ./views/specimens { SpecimenDialog }
 import ./views/stage { Stage }
 import ./views/wiring { Wiring }
 import ./views/worklist { Worklist }
 
+type Dialog = help | specimens
+
+var open_dialog: Dialog? = none
+
+fn run(action: Action) {
+  match action {
+    :answer(answer) => session.decide(answer)
+    :undo => session.undo_last()
+    :frame(framing) => viewer.frame(framing)
+    :help => @open_dialog = :help
+  }
+}
+
 view Page() {
-  <main class="dark desk">
-    <Masthead>
-      <button
-        class="ghost"
-        disabled={session.review.verdicts.is_empty()}
-        on.click={session.undo_last()}
-      >
-        <Icon name={icons.undo_2}/> "Undo"
-      </button>
-    </Masthead>
-    <Worklist/>
-    <section class="bench" aria-label="Question">
-      if session.current is some(question) {
-        <Stage><Heading question={question}/></Stage>
-        <div class="decision">
-          <Gauges evidence={session.specimen.evidence(question.join)}/>
-          <Rivals/>
-          <Answers/>
-          <p class="news" role="status">{session.news}</p>
-        </div>
-      }
-    </section>
+  <main
+    class="dark desk"
+    on.keydown={if @open_dialog is none and action_for(event) is some(action) { run(action) }}
+  >
+    <Masthead><Tools/></Masthead>
+    <Bench/>
     <Wiring/>
+    <Worklist/>
+    if @open_dialog == :help { <HelpDialog on.close={@open_dialog = none}/> }
+    if @open_dialog == :specimens { <SpecimenDialog on.close={@open_dialog = none}/> }
+    <dialog.ConfirmDialog/>
     <Tooltips/>
   </main>
+}
+
+view Tools() {
+  <button
+    class="ghost"
+    disabled={session.review.verdicts.is_empty()}
+    on.click={session.undo_last()}
+  >
+    <Icon name={icons.undo_2}/> "Undo"
+  </button>
+  <button class="ghost" on.click={@open_dialog = :specimens}>
+    <Icon name={icons.microscope}/> "Specimen {session.specimen_number}"
+  </button>
+  <button class="ghost" on.click={@open_dialog = :help}>
+    <Icon name={icons.circle_question_mark}/> "Help"
+  </button>
+}
+
+view Bench() {
+  <section class="bench" aria-label="Question">
+    <Stage>
+      if session.current is some(question) { <Heading question={question}/> } else { <Finished/> }
+    </Stage>
+    <div class="decision">
+      if session.current is some(question) {
+        <Gauges evidence={session.specimen.evidence(question.join)}/>
+        <Rivals/>
+        <Answers/>
+      }
+      <p class="news" role="status">
+        if session.news.is_empty() {
+          "Drag the picture to turn it. Do the two ends look like one fiber?"
+        } else {
+          {session.news}
+        }
+      </p>
+    </div>
+  </section>
 }

@@ -47,3 +47,29 @@ test "a double click answers one question" {
   tab.double_click("Join")
   expect tab.texts(css("#loose")) == ["2,256 loose pieces"]
 }
+
+test "keys answer and undo, and one that's held down answers once" {
+  tab = open_tab("/")
+  tab.key_down("j")
+  tab.key_repeat("j")
+  tab.key_up("j")
+  tab.press("r")
+  tab.press("n")
+  tab.click(css(".piles span", text: "Verdicts"))
+  expect tab.texts(css("#verdicts .outcome")) == ["Not sure", "Rejected", "Joined"]
+  for _ in 0..4 { tab.press("u") }
+  expect tab.texts(css("#wired b")) == ["310"] and tab.is_disabled("Undo")
+  tab.press("3")
+  expect tab.attribute("Brain", "aria-pressed") == "true"
+}
+
+test "keys give no verdicts behind a dialog" {
+  tab = open_tab("/")
+  tab.press("?")
+  expect tab.is_visible("How to proofread")
+  tab.press("j")
+  tab.click("Got it")
+  expect tab.is_disabled("Undo")
+  tab.press("j")
+  expect tab.is_enabled("Undo")
+}

@@ -1,17 +1,22 @@
 // The page's state. Only the specimen and the verdicts are kept, and every figure follows from
 // them.
+import storage
 import ./history { find_ruled_out }
 import ./names { names_of }
+import ./notebook { Notebook, SpecimenNumber, entries_of, restore }
 import ./rules/cells { Join }
 import ./rules/connections { list_connections }
 import ./rules/queue { Question, rank, rivals_of }
 import ./rules/review { Answer, Review }
 import ./rules/wiring { tally, wired_in }
 import ./tissue/anatomy { neurons }
-import ./tissue/specimen { first_specimen, generate }
+import ./tissue/specimen { generate }
 
-pub var specimen = generate(first_specimen)
-pub var review = Review(@specimen.piece_count, neurons.size)
+live notebook = storage.slot("notebook", Notebook {}, on.outside_change: load())
+
+pub var specimen_number = @notebook.value.open
+pub var specimen = generate(@specimen_number)
+pub var review = saved_review()
 
 // A question that the researcher has picked, to answer before the top one.
 var chosen: Join? = none
@@ -59,6 +64,7 @@ pub fn decide(answer: Answer) {
   ruled_out_before = @ruled_out.size
   remember_queue()
   @review.decide(question.join, answer)
+  save()
   @chosen = none
   @news = match answer {
     :join => "Joined {piece} to {cell}: {effects(question.gain, "wired", @ruled_out.size - ruled_out_before, "ruled out")}."
@@ -73,6 +79,7 @@ pub fn undo(join: Join) {
   (wired_before, ruled_out_before) = (@wired, @ruled_out.size)
   remember_queue()
   @review.undo(join)
+  save()
   @chosen = join
   @news = if answer == :join {
     "Undid the join: {effects(wired_before - @wired, "loose again", ruled_out_before - @ruled_out.size, "back")}."
@@ -94,4 +101,37 @@ fn effects(synapses: Int, synapse_fate: Str, questions: Int, question_fate: Str)
   } else {
     "{first}, {questions.with_noun("other question", "other questions")} {question_fate}"
   }
+}
+
+pub fn open(number: SpecimenNumber) {
+  @notebook.change(it => it.open = number)
+  load()
+}
+
+pub fn start_over() {
+  @review = restore(@specimen, [])
+  save()
+  load()
+}
+
+fn save() {
+  (number, entries) = (@specimen_number, entries_of(@review))
+  @notebook.change(it => it.entries[number] = copy entries)
+}
+
+// This also runs when another tab saves, so that neither writes over the other's verdicts.
+fn load() {
+  if @notebook.value.open != @specimen_number {
+    @specimen_number = @notebook.value.open
+    @specimen = generate(@specimen_number)
+  }
+
+  @review = saved_review()
+  @chosen = none
+  @gains_before = none
+  @news = ""
+}
+
+fn saved_review() -> Review {
+  restore(@specimen, @notebook.value.entries.get(@specimen_number) else [])
 }

@@ -20,3 +20,4 @@ thead .loose { width: 3.1em; }
 .hot { color: var(--night); font-weight: 600; }
 .changing { box-shadow: inset 0 0 0 1.5px var(--second); }
 abbr { text-decoration: none; }
+tbody tr:last-child td { font-size: 0.85em; letter-spacing: -0.03em; }

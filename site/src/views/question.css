@@ -23,6 +23,11 @@ hgroup b { color: var(--synapse); }
 
 .answers { display: grid; grid-template-columns: 1fr auto 1fr; gap: 0.6rem; }
 .answers button { min-height: 2.75rem; font-size: 1rem; justify-content: center; }
+.answers kbd { padding: 0 0.35em; border: 1px solid; background: none; color: inherit; font-size: 0.7rem; opacity: 0.65; }
+
+@media (hover: none), (max-width: 30rem) {
+  .answers kbd { display: none; }
+}
 
 @media (max-width: 30rem) {
   h2 { font-size: 1.1rem; }

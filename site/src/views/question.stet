@@ -23,6 +23,19 @@ pub view Heading(question: Question) {
   </hgroup>
 }
 
+pub view Finished() {
+  <hgroup>
+    <h2 id="question">"Every question is answered"</h2>
+    <p id="stake">
+      if session.loose_pieces == 0 {
+        "Every piece has found a cell body."
+      } else {
+        "{session.loose_pieces.with_noun("piece", "pieces")} found no cell body. Undo a verdict to ask it again."
+      }
+    </p>
+  </hgroup>
+}
+
 pub view Gauges(evidence: Evidence) {
   <dl class="gauges">
     <Gauge label="Direction" score={evidence.direction_score()}>
@@ -79,10 +92,19 @@ fn answer_once(event: PointerEvent, answer: Answer) {
 
 pub view Answers() {
   <div class="answers">
-    <button on.click={answer_once(event, :reject)}><Icon name={icons.x}/>"Reject"</button>
-    <button class="ghost" on.click={answer_once(event, :unsure)}>"Not sure"</button>
-    <button class="primary" on.click={answer_once(event, :join)}>
-      <Icon name={icons.link}/>"Join"
-    </button>
+    <AnswerButton answer={:reject} letter="R"><Icon name={icons.x}/>"Reject"</AnswerButton>
+    <AnswerButton answer={:unsure} letter="N">"Not sure"</AnswerButton>
+    <AnswerButton answer={:join} letter="J"><Icon name={icons.link}/>"Join"</AnswerButton>
   </div>
+}
+
+view AnswerButton(answer: Answer, letter: Str, children: view()) {
+  <button
+    class.primary={answer == :join}
+    class.ghost={answer == :unsure}
+    on.click={answer_once(event, answer)}
+  >
+    children()
+    <kbd aria-hidden="true">{letter}</kbd>
+  </button>
 }

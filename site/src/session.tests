@@ -1,0 +1,125 @@
+import json
+import test_tabs { BrowserTab, css, open_blank_tab, open_tab, role }
+import ./notebook { Entry }
+import ./tissue/specimen { first_specimen }
+
+with test_tabs
+
+fn verdict_count(tab: BrowserTab) -> Text { tab.texts(css(".piles b"))[2] }
+
+fn open_specimen(tab: BrowserTab, from: Int, to: Int) {
+  tab.click("Specimen {from}")
+  tab.type(css("dialog input"), "{to}")
+  tab.click("Open")
+}
+
+fn open_with(saved: Str) -> BrowserTab {
+  tab = open_tab("/")
+  tab.store(:local, "notebook", saved, is_heard: false)
+  tab.reload()
+  tab
+}
+
+fn open_after(entries: List<Entry>) -> BrowserTab {
+  open_with(json.encode(Notebook { entries: Map.of([first_specimen], it => (it, entries)) }))
+}
+
+test "verdicts outlast a reload, and can still be undone" {
+  tab = open_tab("/")
+  for answer in ["Join", "Not sure", "Reject", "Join", "Undo"] { tab.click(answer) }
+  queue = tab.texts(css("#queue .title"))
+  tab.reload()
+  expect tab.texts(css("#queue .title")) == queue and tab.texts(css("#wired b")) == ["476"]
+  for _ in 0..3 { tab.click("Undo") }
+  expect tab.is_disabled("Undo") and tab.texts(css("#wired b")) == ["310"]
+}
+
+test "two tabs build on each other's verdicts" {
+  (one, other) = (open_tab("/"), open_tab("/"))
+  one.click("Join")
+  other.click("Join")
+  expect one.texts(css("#wired b")) == ["{310 + 166 + 118}"] and verdict_count(one) == "2"
+  one.click("Undo")
+  expect other.texts(css("#wired b")) == ["476"]
+}
+
+test "each specimen keeps its own verdicts" {
+  tab = open_tab("/")
+  tab.click("Join")
+  open_specimen(tab, 4, 7)
+  expect tab.has_text(css("#wired"), "of {generate(7).synapses.size.with_commas()} synapses")
+  expect verdict_count(tab) == "0" and tab.has_text(css(".news"), "Drag the picture")
+  tab.click("Reject")
+  tab.click("Reject")
+  tab.reload()
+  expect verdict_count(tab) == "2"
+  open_specimen(tab, 7, 4)
+  expect verdict_count(tab) == "1"
+}
+
+test "a specimen number that's blank or out of range can't be opened" {
+  tab = open_tab("/")
+  tab.click("Specimen 4")
+  for typed in ["", "0", "10000", "fly"] {
+    tab.type(css("dialog input"), typed)
+    expect tab.is_disabled("Open")
+  }
+
+  tab.click("Cancel")
+  expect tab.is_visible("Specimen 4")
+}
+
+test "starting over asks first" {
+  tab = open_tab("/")
+  tab.click("Join")
+  tab.click("Specimen 4")
+  tab.click("Start over")
+  expect tab.is_visible("Erase your 1 verdict on specimen 4?")
+  tab.press("escape")
+  expect verdict_count(tab) == "1"
+  tab.click("Start over")
+  tab.click("Erase")
+  expect verdict_count(tab) == "0"
+  tab.reload()
+  expect verdict_count(tab) == "0"
+}
+
+test "verdicts still work when nothing can be saved" {
+  tab = open_tab("/")
+  tab.set_storage_full(true)
+  tab.click("Join")
+  tab.click("Join")
+  expect verdict_count(tab) == "2"
+}
+
+test "saved text that can't be read gives a fresh start" {
+  tab = open_with(`{"open": -1}`)
+  expect tab.is_visible("Specimen 4") and verdict_count(tab) == "0"
+}
+
+test "saved verdicts that are made up, repeated or against the rules are left out" {
+  competing =
+    generate(first_specimen).candidates.filter(join => join.a.id == 3520 or join.b.id == 3520)
+  entries = competing.map(join => Entry { a: join.a.id, b: join.b.id, answer: :join })
+  tab = open_after([Entry { a: -5, b: 99999, answer: :join }] + entries + entries)
+  expect competing.size > 1 and verdict_count(tab) == "1"
+}
+
+test "a specimen can be finished, and the last verdict undone" {
+  tissue = generate(first_specimen)
+  true_joins = tissue.candidates.filter(join => tissue.is_true(join))
+  tab = open_after(true_joins.map(join => Entry { a: join.a.id, b: join.b.id, answer: :join }))
+  expect tab.is_visible("Every question is answered")
+    and tab.is_visible("Every piece has found a cell body.")
+  expect tab.texts(css("#wired")) == ["3,350 of 3,350 synapses wired"]
+    and not tab.is_visible(role(:button, "Join"))
+  tab.click("Undo")
+  expect tab.is_visible(role(:button, "Join"))
+}
+
+test "rejecting everything leaves the pieces loose, and says so" {
+  candidates = generate(first_specimen).candidates
+  tab = open_after(candidates.map(join => Entry { a: join.a.id, b: join.b.id, answer: :reject }))
+  expect tab.is_visible("2,257 pieces found no cell body. Undo a verdict to ask it again.")
+  expect tab.is_visible("No questions are left.")
+}
