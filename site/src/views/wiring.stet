@@ -1,4 +1,5 @@
 // The wiring so far, and what the join in question would do to it.
+import ./diagram { Diagram }
 import ./matrix { CellName, Matrix }
 import ../rules/connections { changes }
 import ../session
@@ -7,6 +8,7 @@ pub view Wiring() {
   <section class="wiring" aria-label="Wiring">
     <h2>"Which cells connect to which"</h2>
     <Matrix/>
+    <Diagram/>
     if session.current is not none { <Changes/> }
   </section>
 }

@@ -1,4 +1,4 @@
-import test_tabs { BrowserTab, css, open_tab }
+import test_tabs { BoundingBox, BrowserTab, css, open_tab }
 import ../model
 import ../tissue/specimen { first_specimen, generate }
 
@@ -37,4 +37,28 @@ test "the preview marks and lists just what the join then changes" {
 
     expect listed.sorted() == expected.sorted() and marked == expected.size and marked > 0
   }
+}
+
+test "the diagram has a wire for each connection, from its row's cell to its column's" {
+  tab = open_tab("/")
+  expect tab.count(css(".proposed")) == 3
+  tab.click("Join")
+  counts = shown_table(tab)
+  wired = List.filled_by(17 * 17, i => i).filter(i => i / 17 < 16 and i % 17 < 16 and counts[i] > 0)
+  expect tab.attribute(css("#diagram"), "aria-label")
+    == "A wiring diagram with {wired.size} connections"
+  expect tab.count(css(".wire:not(.proposed)")) == wired.size
+
+  labels = tab.bounding_boxes(css("#diagram rect"))
+  for i in wired {
+    wire = `.wire[data-from="` + "{i / 17}" + `"][data-to="` + "{i % 17}" + `"]`
+    expect tab.bounding_box(css("{wire} circle")).overlaps(widened(labels[i % 17]))
+    expect tab.bounding_box(css("{wire} path")).overlaps(widened(labels[i / 17]))
+    thickness = tab.attribute(css("{wire} path"), "stroke-width")?.to_float() else 0.0
+    expect thickness.is_near(0.4 + 0.3 * F64(counts[i]).sqrt(), 0.01)
+  }
+}
+
+fn widened(box: BoundingBox) -> BoundingBox {
+  BoundingBox { x: box.x - 5.0, y: box.y - 5.0, width: box.width + 10.0, height: box.height + 10.0 }
 }

@@ -1,0 +1,45 @@
+// The wiring table, drawn as a circuit.
+import ../picture/circuit { curve_between, places, thickness_for }
+import ../picture/scene { ink_for }
+import ../rules/connections { Connection }
+import ../session
+import ../tissue/anatomy { neurons }
+
+pub view Diagram() {
+  live count = session.connections.count(it => it.count > 0)
+
+  <svg
+    id="diagram"
+    viewBox="0 0 {circuit.width} {circuit.height}"
+    role="img"
+    aria-label="A wiring diagram with {@count.with_noun("connection", "connections")}"
+  >
+    for it in session.connections key (it.from, it.to) { <Wire connection={it}/> }
+    for i, place in places key i {
+      <g style.color="hsl({ink_for(i).hue} 85% 72%)">
+        <rect x={place.x - 18.0} y={place.y - 8.0} width="36" height="16" rx="8"/>
+        <text x={place.x} y={place.y + 3.4}>{neurons[i].name}</text>
+      </g>
+    }
+  </svg>
+}
+
+view Wire(connection: Connection) {
+  Connection { from, to, count, added } = connection
+  curve = curve_between(from, to)
+  thickness = thickness_for(count + added)
+
+  <g
+    class="wire"
+    data-from={from}
+    data-to={to}
+    class.proposed={added > 0}
+    style.color="hsl({ink_for(from).hue} 70% 66%)"
+  >
+    <path
+      d="M {curve.start.x} {curve.start.y} Q {curve.bend.x} {curve.bend.y} {curve.end.x} {curve.end.y}"
+      stroke-width={thickness}
+    />
+    <circle cx={curve.end.x} cy={curve.end.y} r={1.0 + 0.6 * thickness}/>
+  </g>
+}
