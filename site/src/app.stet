@@ -65,7 +65,7 @@ view Bench() {
     <div class="decision">
       if session.current is some(question) {
         <Gauges evidence={session.specimen.evidence(question.join)}/>
-        <Rivals/>
+        <Rivals question={question}/>
         <Answers/>
       }
       <p class="news" role="status">

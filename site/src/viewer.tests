@@ -21,8 +21,8 @@ fn color_near_end(tab: BrowserTab, right: F64, down: F64) -> Seen {
   scale = min(box.width, box.height) / 9.0
   color = tab.color_at(
     picture,
-    box.width / 2.0 + right * 0.48 * scale,
-    box.height / 2.0 + down * 0.53 * scale,
+    box.width / 2.0 + right * 0.53 * scale,
+    box.height / 2.0 + down * 0.6 * scale,
   )
   if color.b > color.r + 100 { :blue } else if color.r > color.b + 100 { :orange } else { :other }
 }

@@ -2,14 +2,14 @@
 import browser
 import math { tau }
 import ./camera { Lens }
-import ./scene { Ink, Label, Scene, Tier }
+import ./scene { Gap, Ink, Label, Scene, Tier }
 import ./strokes { Bundle, bundle }
 import ../tissue/growth { body_radius }
 import ../tissue/specimen { Specimen }
 import ../tissue/vector { Vector }
 
 const night_lightness = 7.0
-const synapse_radius = 0.13
+const synapse_radius = 0.085
 
 pub fn paint(pen: CanvasRenderingContext2D, specimen: Specimen, scene: Scene, lens: Lens) {
   pen.clear_rect(0, 0, lens.width, lens.height)
@@ -17,7 +17,19 @@ pub fn paint(pen: CanvasRenderingContext2D, specimen: Specimen, scene: Scene, le
   bundles = bundle(specimen, scene, lens)
   for tier in Tier.all { paint_fibers(pen, bundles.filter(it => it.ink.tier == tier)) }
   paint_synapses(pen, scene.synapses, lens)
-  if scene.gap is some((from, to)) { paint_gap(pen, from, to, lens) }
+  if is_close(lens) {
+    for gap in scene.rival_gaps { paint_dots(pen, gap, lens, "hsl(250 80% 80%)", 2) }
+  }
+
+  if scene.gap is some(gap) {
+    if is_close(lens) {
+      paint_dots(pen, gap, lens, "white", 4)
+      for end in [gap.from, gap.to] { paint_ring(pen, end, lens, 5) }
+    } else {
+      paint_ring(pen, gap.from.toward(gap.to, 0.5), lens, 6.0 + 1.5 * lens.scale())
+    }
+  }
+
   for label in scene.labels { paint_label(pen, label, lens) }
 }
 
@@ -69,24 +81,29 @@ fn paint_synapses(pen: CanvasRenderingContext2D, sites: [Vector], lens: Lens) {
   pen.fill()
 }
 
-// From close by the gap is a dotted line, and from far away it's ringed, so that it can be found.
-fn paint_gap(pen: CanvasRenderingContext2D, from: Vector, to: Vector, lens: Lens) {
-  start = lens.project(from) else return
-  end = lens.project(to) else return
-  pen.stroke_style = "white"
-  pen.begin_path()
-  if start.scale > 20.0 {
-    pen.line_width = 3
-    pen.set_line_dash([0.1, 8.0])
-    pen.move_to(start.x, start.y)
-    pen.line_to(end.x, end.y)
-  } else {
-    pen.line_width = 1.5
-    pen.arc((start.x + end.x) / 2.0, (start.y + end.y) / 2.0, 6.0 + 1.5 * start.scale, 0, tau)
-  }
+// From close by a gap is a dotted line, and from far away it's ringed, so that it can be found.
+fn is_close(lens: Lens) -> Bool { lens.camera.span < 24.0 }
 
+fn paint_dots(pen: CanvasRenderingContext2D, gap: Gap, lens: Lens, style: Str, width: F64) {
+  start = lens.project(gap.from) else return
+  end = lens.project(gap.to) else return
+  pen.stroke_style = style
+  pen.line_width = width
+  pen.set_line_dash([0.1, 7.0])
+  pen.begin_path()
+  pen.move_to(start.x, start.y)
+  pen.line_to(end.x, end.y)
   pen.stroke()
   pen.set_line_dash([])
+}
+
+fn paint_ring(pen: CanvasRenderingContext2D, center: Vector, lens: Lens, radius: F64) {
+  spot = lens.project(center) else return
+  pen.stroke_style = "white"
+  pen.line_width = 1.5
+  pen.begin_path()
+  pen.arc(spot.x, spot.y, radius, 0, tau)
+  pen.stroke()
 }
 
 fn paint_label(pen: CanvasRenderingContext2D, label: Label, lens: Lens) {

@@ -5,8 +5,8 @@ import ../tissue/anatomy { neurons }
 import ../tissue/specimen { Specimen }
 import ../tissue/vector { Vector }
 
-// Each tier is drawn over the one before, so that nothing hides the cells that matter. The backdrop
-// is flat, and is only drawn near the depth that's in focus.
+// Each tier is drawn over the one before, so that nothing hides the cells that matter. All but the
+// lead fade out on both sides of the depth that's in focus, and the backdrop is flat.
 pub type Tier = backdrop | support | lead
 
 pub data Ink { hue: F64, saturation: F64, lightness: F64, tier: Tier = :lead }
@@ -14,9 +14,10 @@ pub data Ink { hue: F64, saturation: F64, lightness: F64, tier: Tier = :lead }
 // These match the style sheet's colors for the two sides of a question.
 pub const first = Ink { hue: 194, saturation: 95, lightness: 56 }
 pub const second = Ink { hue: 36, saturation: 100, lightness: 56 }
-const rival = Ink { hue: 250, saturation: 24, lightness: 44, tier: :support }
+const rival = Ink { hue: 250, saturation: 24, lightness: 42, tier: :support }
 const backdrop = Ink { hue: 222, saturation: 32, lightness: 21, tier: :backdrop }
 
+pub data Gap { from: Vector, to: Vector }
 pub data Label { position: Vector, text: Text, ink: Ink }
 
 pub data Scene {
@@ -26,7 +27,8 @@ pub data Scene {
   joins: List<Join>,
   synapses: List<Vector> = [],
   labels: List<Label> = [],
-  gap: (Vector, Vector)? = none,
+  gap: Gap? = none,
+  rival_gaps: List<Gap> = [],
 }
 
 // Neighbors in the list, which share a region, get hues that are far apart.
@@ -39,7 +41,6 @@ pub fn of_question(specimen: Specimen, cells: Cells, join: Join, rivals: [Join])
   Join { a, b } = facing(cells, join)
   rival_pieces = rivals.flat_map(other => [other.a.piece, other.b.piece])
   (first_root, second_root) = (cells.roots[a.piece], cells.roots[b.piece])
-  (from, to) = (specimen.tip(a), specimen.tip(b))
   Scene {
     inks: [first, second, rival, backdrop],
     ink_of: List.filled_by(specimen.piece_count, piece => {
@@ -60,7 +61,8 @@ pub fn of_question(specimen: Specimen, cells: Cells, join: Join, rivals: [Join])
       cells,
       (pre, post) => pre == second_root or post == second_root,
     ),
-    gap: (from.position, to.position),
+    gap: gap_of(specimen, join),
+    rival_gaps: rivals.map(it => gap_of(specimen, it)),
   }
 }
 
@@ -74,8 +76,12 @@ pub fn of_brain(specimen: Specimen, cells: Cells, join: Join?) -> Scene {
     labels: specimen.bodies.map(
       body => label_for(specimen, body, ink_for(specimen.nodes[body].neuron))
     ),
-    gap: join.map(it => (specimen.tip(it.a).position, specimen.tip(it.b).position)),
+    gap: join.map(it => gap_of(specimen, it)),
   }
+}
+
+fn gap_of(specimen: Specimen, join: Join) -> Gap {
+  Gap { from: specimen.tip(join.a).position, to: specimen.tip(join.b).position }
 }
 
 fn label_for(specimen: Specimen, body: Size, ink: Ink) -> Label {

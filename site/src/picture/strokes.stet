@@ -15,7 +15,8 @@ pub data Line { from_x: F64, from_y: F64, to_x: F64, to_y: F64 }
 // `haze` is 0 where the ink is at full strength, and 1 where it has faded into the dark.
 pub data Bundle { ink: Ink, layer: Int, haze: F64, width: F64, lines: List<Line> = [] }
 
-// Returns the bundles in the order to draw them, which is far to near within each tier.
+// Returns the bundles in the order to draw them, which is far to near for the lead, and faint to
+// strong for the other tiers.
 pub fn bundle(specimen: Specimen, scene: Scene, lens: Lens) -> List<Bundle> {
   spots = specimen.nodes.map(node => lens.project(node.position))
   var bundles = Map<Int, Bundle>()
@@ -25,7 +26,7 @@ pub fn bundle(specimen: Specimen, scene: Scene, lens: Lens) -> List<Bundle> {
     ink = scene.ink_of[specimen.piece_of[to]]
     width = 2.0 * radius * end.scale
     if not lens.shows(end, margin: width + 2.0 * end.scale) { return }
-    if scene.inks[ink].tier == :backdrop and end.depth.abs() > depth_range { return }
+    if scene.inks[ink].tier != :lead and end.depth.abs() > depth_range { return }
 
     layer = layer_at(end.depth)
     thirds = (max(width, thinnest) * 3.0).round().to_int_clamped(0, 9999)
@@ -39,7 +40,9 @@ pub fn bundle(specimen: Specimen, scene: Scene, lens: Lens) -> List<Bundle> {
     }
   })
 
-  bundles.values().sorted_by(it => (Int(it.ink.tier), -it.layer))
+  bundles.values().sorted_by(
+    it => (Int(it.ink.tier), if it.ink.tier == :lead { -F64(it.layer) } else { -it.haze })
+  )
 }
 
 // Gives the two nodes and the radius of each stretch of fiber, and of each gap that's been joined.
@@ -64,6 +67,6 @@ fn layer_at(depth: F64) -> Int {
 fn new_bundle(ink: Ink, layer: Int, width: F64) -> Bundle {
   // This runs from -1 for the nearest layer to 1 for the farthest.
   farness = (F64(layer) + 0.5) / F64(layer_count) * 2.0 - 1.0
-  haze = if ink.tier == :backdrop { farness.abs() } else { max(farness + 0.2, 0.0) * 0.55 }
+  haze = if ink.tier == :lead { max(farness, -0.5 * farness) * 0.65 } else { farness.abs() }
   Bundle { ink, layer, haze, width }
 }

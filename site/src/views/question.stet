@@ -68,18 +68,17 @@ view Gauge(label: Str, score: F64, children: view()) {
 }
 
 // The hardest questions are settled by comparing them with their rivals.
-pub view Rivals() {
+pub view Rivals(question: Question) {
+  live own_title = title_of(session.review.cells, question.join)
+
   <div class="rivals" role="group" aria-label="Rivals">
     <span>
-      if session.rivals.is_empty() {
-        "No other question wants these ends."
-      } else {
-        "Rivals for these ends"
-      }
+      if session.rivals.is_empty() { "No other question wants these ends." } else { "Rivals" }
     </span>
     for rival in session.rivals key (rival.a.id, rival.b.id) {
+      title = title_of(session.review.cells, rival)
       <button class="small" on.click={session.choose(rival)}>
-        {title_of(session.review.cells, rival)}
+        if title == @own_title { "By another end" } else { {title} }
       </button>
     }
   </div>
