@@ -6,7 +6,7 @@ import ./session
 import ./viewer
 import ./views/help { HelpDialog }
 import ./views/masthead { Masthead }
-import ./views/question { Answers, Finished, Gauges, Heading, Rivals }
+import ./views/question { Answers, ConnectionHeading, Finished, Gauges, Heading, Rivals }
 import ./views/specimens { SpecimenDialog }
 import ./views/stage { Stage }
 import ./views/wiring { Wiring }
@@ -21,6 +21,7 @@ fn run(action: Action) {
     :answer(answer) => session.decide(answer)
     :undo => session.undo_last()
     :frame(framing) => viewer.frame(framing)
+    :back => session.inspect(none)
     :help => @open_dialog = :help
   }
 }
@@ -60,16 +61,24 @@ view Tools() {
 view Bench() {
   <section class="bench" aria-label="Question">
     <Stage>
-      if session.current is some(question) { <Heading question={question}/> } else { <Finished/> }
+      match (session.inspected, session.current) {
+        (some(pair), _) => <ConnectionHeading pair={pair}/>
+        (none, some(question)) => <Heading question={question}/>
+        (none, none) => <Finished/>
+      }
     </Stage>
     <div class="decision">
-      if session.current is some(question) {
+      if session.inspected is not none {
+        <button class="primary" autofocus on.click={session.inspect(none)}>
+          "Back to proofreading"
+        </button>
+      } else if session.current is some(question) {
         <Gauges evidence={session.specimen.evidence(question.join)}/>
         <Rivals question={question}/>
         <Answers/>
       }
       <p class="news" role="status">
-        if session.news.is_empty() {
+        if session.news.is_empty() and session.inspected is none and session.current is not none {
           "Drag the picture to turn it. Do the two ends look like one fiber?"
         } else {
           {session.news}

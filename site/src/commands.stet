@@ -3,7 +3,7 @@ import widgets/shortcuts { Command, Listener }
 import ./picture/framing { Framing }
 import ./rules/review { Answer }
 
-pub type Action = answer(Answer) | undo | frame(Framing) | help
+pub type Action = answer(Answer) | undo | frame(Framing) | back | help
 
 pub const commands: List<Command<Action>> = [
   Command { id: :answer(:join), label: "Join", keys: "j" },
@@ -13,6 +13,7 @@ pub const commands: List<Command<Action>> = [
   Command { id: :frame(:ends), label: "Look at the two ends", keys: "1" },
   Command { id: :frame(:piece), label: "Look at the loose piece", keys: "2" },
   Command { id: :frame(:brain), label: "Look at the whole brain", keys: "3" },
+  Command { id: :back, label: "Go back from a connection", keys: "escape" },
   Command { id: :help, label: "Help", keys: "?" },
 ]
 

@@ -5,7 +5,7 @@ import ./history { find_ruled_out }
 import ./names { names_of }
 import ./notebook { Notebook, SpecimenNumber, entries_of, restore }
 import ./rules/cells { Join }
-import ./rules/connections { list_connections }
+import ./rules/connections { CellPair, list_connections }
 import ./rules/queue { Question, rank, rivals_of }
 import ./rules/review { Answer, Review }
 import ./rules/wiring { tally, wired_in }
@@ -20,6 +20,9 @@ pub var review = saved_review()
 
 // A question that the researcher has picked, to answer before the top one.
 var chosen: Join? = none
+
+// A connection that's being looked at. The question waits meanwhile, and can't be answered.
+pub var inspected: CellPair? = none
 
 // The queue as it was before the last verdict, for showing how it has changed.
 pub var gains_before: Map<Join, Int>? = none
@@ -48,24 +51,31 @@ pub live loose_pieces = @review.cells.roots.count(root => root >= neurons.size)
 
 pub live counts_if_joined = {
   var trial = copy @review
-  if @current is some(question) { trial.decide(question.join, :join) }
+  if @inspected is none and @current is some(question) { trial.decide(question.join, :join) }
   tally(trial.cells, @specimen.synapses)
 }
 
 pub live connections = list_connections(@counts, @counts_if_joined)
 
-pub fn choose(join: Join) { @chosen = join }
+pub fn inspect(pair: CellPair?) { @inspected = pair }
+
+// With none, this goes to the top of the queue.
+pub fn choose(join: Join?) {
+  @chosen = join
+  @inspected = none
+}
 
 fn remember_queue() { @gains_before = Map.of(@questions, it => (it.join, it.gain)) }
 
 pub fn decide(answer: Answer) {
+  if @inspected is not none { return }
   question = @current else return
   (cell, piece) = names_of(@review.cells, question.join)
   ruled_out_before = @ruled_out.size
   remember_queue()
   @review.decide(question.join, answer)
   save()
-  @chosen = none
+  choose(none)
   @news = match answer {
     :join => "Joined {piece} to {cell}: {effects(question.gain, "wired", @ruled_out.size - ruled_out_before, "ruled out")}."
     :reject => "Kept {piece} apart from {cell}."
@@ -80,7 +90,7 @@ pub fn undo(join: Join) {
   remember_queue()
   @review.undo(join)
   save()
-  @chosen = join
+  choose(join)
   @news = if answer == :join {
     "Undid the join: {effects(wired_before - @wired, "loose again", ruled_out_before - @ruled_out.size, "back")}."
   } else if @review.is_open(join) {
@@ -127,7 +137,7 @@ fn load() {
   }
 
   @review = saved_review()
-  @chosen = none
+  choose(none)
   @gains_before = none
   @news = ""
 }

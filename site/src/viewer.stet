@@ -1,8 +1,8 @@
 // What the large picture shows, and the camera's flights from one question to the next.
 import extra/gestures { Motion }
 import ./picture/camera { Camera }
-import ./picture/framing { Framing, frame_join, whole_brain }
-import ./picture/scene { of_brain, of_question }
+import ./picture/framing { Framing, frame_connection, frame_join, whole_brain }
+import ./picture/scene { of_brain, of_connection, of_question }
 import ./session
 
 const flight_seconds = 0.9
@@ -18,15 +18,21 @@ var destination = whole_brain
 var origin = whole_brain
 var flown = 1.0
 
-pub live scene = match session.current {
-  some(question) if @framing != :brain =>
-    of_question(session.specimen, session.review.cells, question.join, session.rivals)
-  else => of_brain(session.specimen, session.review.cells, session.current?.join)
+pub live scene = {
+  (specimen, cells) = (session.specimen, session.review.cells)
+  match (session.inspected, session.current) {
+    (some(pair), _) => of_connection(specimen, cells, pair)
+    (none, some(question)) if @framing != :brain =>
+      of_question(specimen, cells, question.join, session.rivals)
+    else => of_brain(specimen, cells, session.current?.join)
+  }
 }
 
-live best_view = match session.current {
-  some(question) => frame_join(session.specimen, session.review.cells, question.join, @framing)
-  none => whole_brain
+live best_view = match (session.inspected, session.current) {
+  (some(pair), _) => frame_connection(session.specimen, session.review.cells, pair)
+  (none, some(question)) =>
+    frame_join(session.specimen, session.review.cells, question.join, @framing)
+  (none, none) => whole_brain
 }
 
 pub live camera: Camera = {
@@ -69,7 +75,10 @@ task animate {
 
 // Choosing the framing that's already chosen undoes any turning and zooming.
 pub fn frame(choice: Framing) {
-  if choice == @framing { fly_to_best_view() } else { @framing = choice }
+  before = @best_view
+  session.inspect(none)
+  @framing = choice
+  if @best_view == before { fly_to_best_view() }
 }
 
 pub fn toggle_rocking() { @is_rocking = not @is_rocking }

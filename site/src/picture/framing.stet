@@ -2,6 +2,7 @@
 import ./camera { Camera, yaw_along }
 import ../names { facing }
 import ../rules/cells { Cells, Join }
+import ../rules/connections { CellPair }
 import ../tissue/specimen { Specimen }
 import ../tissue/vector { Vector, at }
 
@@ -26,7 +27,11 @@ pub fn frame_join(specimen: Specimen, cells: Cells, join: Join, framing: Framing
   }
 }
 
-pub fn points_of(specimen: Specimen, cells: Cells, piece: Size) -> List<Vector> {
+pub fn frame_connection(specimen: Specimen, cells: Cells, pair: CellPair) -> Camera {
+  around(points_of(specimen, cells, pair.from) + points_of(specimen, cells, pair.to), whole_brain)
+}
+
+fn points_of(specimen: Specimen, cells: Cells, piece: Size) -> List<Vector> {
   var points = List<Vector>()
   for i, node in specimen.nodes {
     if cells.roots[specimen.piece_of[i]] == cells.roots[piece] { points.push(node.position) }
@@ -36,7 +41,7 @@ pub fn points_of(specimen: Specimen, cells: Cells, piece: Size) -> List<Vector> 
 }
 
 // Moves the camera, without turning it, so that the points stay in view however it's turned later.
-pub fn around(points: [Vector], camera: Camera) -> Camera {
+fn around(points: [Vector], camera: Camera) -> Camera {
   var low = points.first() else return camera
   var high = low
   for point in points {

@@ -1,6 +1,7 @@
 // What a picture shows, and in which colors, from wherever it's seen.
 import ../names { facing }
 import ../rules/cells { Cells, Join }
+import ../rules/connections { CellPair }
 import ../tissue/anatomy { neurons }
 import ../tissue/specimen { Specimen }
 import ../tissue/vector { Vector }
@@ -63,6 +64,26 @@ pub fn of_question(specimen: Specimen, cells: Cells, join: Join, rivals: [Join])
     ),
     gap: gap_of(specimen, join),
     rival_gaps: rivals.map(it => gap_of(specimen, it)),
+  }
+}
+
+// Two cells, and the synapses from the first to the second.
+pub fn of_connection(specimen: Specimen, cells: Cells, pair: CellPair) -> Scene {
+  Scene {
+    inks: [first, second, backdrop],
+    ink_of: cells.roots.map(root => if root == pair.from {
+      0
+    } else if root == pair.to {
+      1
+    } else {
+      2
+    }),
+    joins: cells.joins,
+    synapses: sites_where(specimen, cells, (from, to) => from == pair.from and to == pair.to),
+    labels: [
+      label_for(specimen, specimen.bodies[pair.to], second),
+      label_for(specimen, specimen.bodies[pair.from], first),
+    ],
   }
 }
 

@@ -1,5 +1,7 @@
 // The wiring table as a list, and what a join would do to it.
 
+pub data CellPair { from: Size, to: Size }
+
 // The synapses from one cell to another: how many there are, and how many a join would add.
 pub data Connection { from: Size, to: Size, count: Int, added: Int }
 

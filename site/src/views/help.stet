@@ -19,7 +19,9 @@ pub view HelpDialog(on.close) {
           <li class="rival">"Rivals for the same ends"</li>
           <li class="synapse">"The piece’s synapses"</li>
         </ul>
-        <p>"Drag to turn it, and scroll or pinch to zoom."</p>
+        <p>
+          "Drag to turn it, and scroll or pinch to zoom. Click a number in the table to see that connection."
+        </p>
         <h3>"How to judge"</h3>
         <p>
           "A real fiber runs on in much the same direction, at much the same thickness, across a short gap. If a rival looks as good, compare the two before you join."

@@ -21,3 +21,16 @@ thead .loose { width: 3.1em; }
 .changing { box-shadow: inset 0 0 0 1.5px var(--second); }
 abbr { text-decoration: none; }
 tbody tr:last-child td { font-size: 0.85em; letter-spacing: -0.03em; }
+.inspected, td:has(button:hover) { box-shadow: 0 0 0 1.5px white; }
+
+td button {
+  display: block;
+  width: 100%;
+  height: 4.7cqw;
+  min-height: 0;
+  padding: 0;
+  font: inherit;
+  color: inherit;
+  text-align: center;
+  cursor: pointer;
+}

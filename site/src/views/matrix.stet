@@ -1,5 +1,6 @@
 // The table of which cells connect to which, as a heat map.
 import ../picture/scene { ink_for }
+import ../rules/connections { CellPair }
 import ../session
 import ../tissue/anatomy { neurons }
 
@@ -39,12 +40,26 @@ pub view Matrix() {
 view Entry(from: Size, to: Size, count: Int) {
   heat = min(F64(count) / brightest, 1.0).sqrt()
 
+  label = "{neurons[from].name} → {neurons[to].name}: {count.with_noun("synapse", "synapses")}"
+
   <td
+    class.inspected={session.inspected == CellPair { from, to }}
     class.changing={session.counts_if_joined[from][to] != count}
     class.hot={heat > 0.58}
     style.background-color="oklch({23.0 + 62.0 * heat}% {0.025 + 0.3 * heat - 0.2 * heat * heat} {272.0 + 85.0 * heat})"
   >
-    {blank_if_zero(count)}
+    // There are too many of these to tab through. The list has the same buttons, for the keyboard.
+    if count > 0 {
+      <button
+        class="plain"
+        tabindex="-1"
+        aria-label={label}
+        data-tip={label}
+        on.click={session.inspect(CellPair { from, to })}
+      >
+        "{count}"
+      </button>
+    }
   </td>
 }
 

@@ -3,7 +3,9 @@ import icons { Icon }
 import ../names { names_of, title_of }
 import ../rules/queue { Question }
 import ../rules/review { Answer }
+import ../rules/connections { CellPair }
 import ../session
+import ../tissue/anatomy { neurons }
 import ../tissue/evidence { Evidence }
 
 pub view Heading(question: Question) {
@@ -18,6 +20,26 @@ pub view Heading(question: Question) {
         "Joining them wouldn’t wire any synapses yet."
       } else {
         "Joining them would wire " <b>{question.gain.with_noun("synapse", "synapses")}</b> "."
+      }
+    </p>
+  </hgroup>
+}
+
+// This takes the question's place while the researcher looks at one connection.
+pub view ConnectionHeading(pair: CellPair) {
+  (from, to) = (neurons[pair.from], neurons[pair.to])
+
+  <hgroup>
+    <h2 id="question">
+      <span class="first">{from.name}</span> " → " <span class="second">{to.name}</span>
+    </h2>
+    <p id="stake">
+      <b>{session.counts[pair.from][pair.to].with_noun("synapse", "synapses")}</b>
+      " from this {from.kind.label} to "
+      if pair.from == pair.to {
+        "itself, which hints at a wrong join."
+      } else {
+        "this {to.kind.label}."
       }
     </p>
   </hgroup>

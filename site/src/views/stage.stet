@@ -3,6 +3,7 @@ import icons { Icon }
 import extra/gestures
 import ./picture { Picture }
 import ../picture/framing { Framing }
+import ../session
 import ../viewer
 
 pub view Stage(children: view()) {
@@ -62,7 +63,7 @@ view Controls() {
       for choice in Framing.all {
         <button
           class="small"
-          aria-pressed={choice == viewer.framing}
+          aria-pressed={choice == viewer.framing and session.inspected is none}
           on.click={viewer.frame(choice)}
         >
           {choice.label}

@@ -2,12 +2,15 @@
   grid-area: wiring;
   container-type: inline-size;
   overflow-y: auto;
-  padding: 0.9rem;
+  padding: 0.55rem 0.9rem;
   border-left: 1px solid var(--border);
 }
 
-h2 { font-size: 1rem; margin: 0 0 0.5rem; }
-h3 { font-size: 0.9rem; margin: 1rem 0 0.4rem; }
+header { display: flex; align-items: center; justify-content: space-between; margin-bottom: 0.5rem; }
+.forms :global([role="tab"]) { height: 1.9rem; min-height: 0; padding-block: 0; font-size: 0.85rem; }
+.form { margin: 0; padding: 0; }
+h2 { font-size: 1rem; margin: 0; }
+h3 { font-size: 0.9rem; margin: 0.7rem 0 0.4rem; }
 p { margin: 0; font-size: 0.85rem; }
 
 h3::before {

@@ -1,15 +1,38 @@
 // The wiring so far, and what the join in question would do to it.
+import widgets/tabs
+import ./connection_list { ConnectionList }
 import ./diagram { Diagram }
 import ./matrix { CellName, Matrix }
 import ../rules/connections { changes }
 import ../session
 
+table Form | label: Str {
+  grid     | "Table"
+  list     | "List"
+}
+
 pub view Wiring() {
+  var form = Form.grid
+
   <section class="wiring" aria-label="Wiring">
-    <h2>"Which cells connect to which"</h2>
-    <Matrix/>
+    <header>
+      <h2>"Which cells connect to which"</h2>
+      <tabs.Tabs
+        id="forms"
+        class="forms"
+        aria-label="Form"
+        items={Form.all}
+        selected={@form}
+        on.select={@form = value}
+      >
+        view label(it) { {it.label} }
+      </tabs.Tabs>
+    </header>
+    <tabs.Panel id="forms" class="form">
+      if @form == :grid { <Matrix/> } else { <ConnectionList/> }
+    </tabs.Panel>
     <Diagram/>
-    if session.current is not none { <Changes/> }
+    if session.current is not none and session.inspected is none { <Changes/> }
   </section>
 }
 

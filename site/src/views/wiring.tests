@@ -62,3 +62,48 @@ test "the diagram has a wire for each connection, from its row's cell to its col
 fn widened(box: BoundingBox) -> BoundingBox {
   BoundingBox { x: box.x - 5.0, y: box.y - 5.0, width: box.width + 10.0, height: box.height + 10.0 }
 }
+
+test "the list and its download have the table's connections" {
+  tab = open_tab("/")
+  tab.click("Join")
+  names = tab.texts(css(".matrix tbody th"))
+  var expected = List<(Text, Text, Int)>()
+  for i, count in shown_table(tab) {
+    if i / 17 < 16 and i % 17 < 16 and count > 0 {
+      expected.push((names[i / 17], names[i % 17], count))
+    }
+  }
+
+  tab.click("List")
+  strongest = expected.sorted_by(it => -it.2)[..5].flat_map(it => [it.0, it.1, "{it.2}"])
+  expect tab.texts(css(".connections tbody td")).filter(it => it != "")[..15] == strongest
+  tab.click("CSV")
+  expect tab.downloads().map(file => (file.name, file.text())) == [
+    ("wiring-4.csv", "from,to,synapses\n" + expected.map(it => "{it.0},{it.1},{it.2}\n").join("")),
+  ]
+}
+
+test "typing a cell's name into the list's search gives no verdicts" {
+  tab = open_tab("/")
+  tab.click("List")
+  for key in ["o", "r", "n"] { tab.press_in("Find a cell", key) }
+  expect tab.is_disabled("Undo")
+}
+
+test "a connection can be looked at, and the hidden question can't be answered meanwhile" {
+  tab = open_tab("/")
+  tab.click("ORN1 → PN2: 15 synapses")
+  expect tab.texts(css("#question")) == ["ORN1 → PN2"]
+  expect tab.texts(css("#stake"))
+    == ["15 synapses from this olfactory receptor neuron to this projection neuron."]
+  tab.press("j")
+  expect tab.is_disabled("Undo")
+  tab.press("escape")
+  expect tab.texts(css("#question")) == ["Does piece 1057 continue KC1?"]
+
+  tab.click("List")
+  tab.click("Look at ORN2 to PN3")
+  expect tab.texts(css("#question")) == ["ORN2 → PN3"]
+  tab.click("Back to proofreading")
+  expect tab.texts(css("#question")) == ["Does piece 1057 continue KC1?"]
+}
