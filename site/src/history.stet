@@ -2,6 +2,7 @@
 import ./names { title_of }
 import ./rules/cells { Join, Obstacle }
 import ./rules/review { Answer, Review }
+import ./tissue/specimen { Specimen }
 
 pub data PastVerdict { join: Join, answer: Answer, title: Text }
 
@@ -16,6 +17,15 @@ pub fn past_verdicts(review: Review) -> List<PastVerdict> {
   }
 
   past.reversed()
+}
+
+// Whether the answer key disagrees with a verdict. It never disagrees with "Not sure".
+pub fn PastVerdict.is_mistaken(self, specimen: Specimen) -> Bool {
+  match @answer {
+    :join => not specimen.is_true(@join)
+    :reject => specimen.is_true(@join)
+    :unsure => false
+  }
 }
 
 pub data RuledOut { join: Join, obstacle: Obstacle }

@@ -24,7 +24,7 @@ pub view HelpDialog(on.close) {
         </p>
         <h3>"How to judge"</h3>
         <p>
-          "A real fiber runs on in much the same direction, at much the same thickness, across a short gap. If a rival looks as good, compare the two before you join."
+          "A real fiber runs on in much the same direction, at much the same thickness, across a short gap. If a rival looks as good, compare the two before you join. Under Verdicts, you can check your work against the true cells."
         </p>
       </div>
       <div>

@@ -15,3 +15,17 @@ li {
 small { font-size: 0.75rem; color: var(--muted-foreground); }
 .outcome.join { color: var(--first); }
 .hint { margin: 1rem; font-size: 0.85rem; color: var(--muted-foreground); }
+.truth { margin-left: 0.6em; }
+.mistake { color: var(--poor); font-weight: 600; }
+li:has(.mistake) { background: hsl(4 60% 50% / 0.12); }
+
+.key {
+  display: flex;
+  align-items: center;
+  justify-content: space-between;
+  padding: 0.6rem 1rem;
+  border-bottom: 1px solid var(--border);
+  white-space: nowrap;
+}
+
+.key label, .key b { font-size: 0.85rem; }

@@ -12,17 +12,31 @@ table outcome_of(answer: Answer) -> Str {
   :unsure => "Not sure"
 }
 
+table truth_of(answer: Answer, is_one_fiber: Bool) -> Str {
+  :join | true => "✓ right"
+  :reject | false => "✓ right"
+  :join | false => "✗ they were two fibers"
+  :reject | true => "✗ they were one fiber"
+  :unsure | true => "they were one fiber"
+  :unsure | false => "they were two fibers"
+}
+
 table reason_for(obstacle: Obstacle) -> Str {
   :end_taken   => "One of its ends is already joined"
   :closes_loop => "It would make a loop"
   :two_bodies  => "It would link two cell bodies"
 }
 
+// The specimen was made up, so the true cells are known. They're hidden until they're asked for.
+var shows_key = false
+
 pub view Verdicts() {
   live past = past_verdicts(session.review)
 
   if @past.is_empty() {
     <p class="hint">"Your verdicts will be listed here, and you can undo any of them."</p>
+  } else {
+    <AnswerKey past={@past}/>
   }
   <ol id="verdicts" aria-label="Verdicts" tabindex="-1">
     for verdict in @past key (verdict.join.a.id, verdict.join.b.id) row_height 50 {
@@ -31,10 +45,26 @@ pub view Verdicts() {
   </ol>
 }
 
+view AnswerKey(past: [PastVerdict]) {
+  <div class="key">
+    <label><input type="checkbox" role="switch" checked={edit @shows_key}/> "Check my work"</label>
+    if @shows_key {
+      decided = past.count(it => it.answer != :unsure)
+      mistakes = past.count(it => it.is_mistaken(session.specimen))
+      <b id="score">"{decided - mistakes} of {decided} right"</b>
+    }
+  </div>
+}
+
 view VerdictRow(verdict: PastVerdict) {
   <div>
     <span class="title">{verdict.title}</span>
     <small class="outcome {verdict.answer.name}">{outcome_of(verdict.answer)}</small>
+    if @shows_key {
+      <small class="truth" class.mistake={verdict.is_mistaken(session.specimen)}>
+        {truth_of(verdict.answer, session.specimen.is_true(verdict.join))}
+      </small>
+    }
   </div>
 
   // A double click's second half would land on the row that moves up into this one's place.

@@ -118,3 +118,26 @@ test "a double click on a row's Undo takes back one verdict" {
   tab.double_click("Undo KC3 + piece 1318")
   expect tab.texts(css("#verdicts .title")) == ["KC1 + piece 1057"]
 }
+
+// The ends in these six questions are one fiber, one fiber, two, two, one and two.
+test "the answer key stays hidden until it's asked for, and then marks each mistake" {
+  tab = open_tab("/")
+  for answer in ["Join", "Join", "Reject", "Not sure", "Reject"] { tab.click(answer) }
+  tab.click(css("#queue .title", text: "MBO2 + piece 1691"))
+  tab.click("Join")
+  open_pile(tab, "Verdicts")
+  expect tab.count(css(".truth")) == 0 and tab.count(css("#score")) == 0
+
+  tab.click("Check my work")
+  expect tab.texts(css("#score")) == ["3 of 5 right"] and tab.count(css(".mistake")) == 2
+  expect tab.texts(css(".truth")) == [
+    "✗ they were two fibers",
+    "✗ they were one fiber",
+    "they were two fibers",
+    "✓ right",
+    "✓ right",
+    "✓ right",
+  ]
+  tab.click("Undo MBO2 + piece 1691")
+  expect tab.texts(css("#score")) == ["3 of 4 right"]
+}
