@@ -40,3 +40,31 @@
 .bench { grid-area: bench; display: grid; grid-template: minmax(0, 1fr) auto / minmax(0, 1fr); }
 .decision { display: grid; grid-template-columns: minmax(0, 1fr); gap: 0.55rem; padding: 0.8rem 1.1rem 0.5rem; border-top: 1px solid var(--border); }
 .news { margin: 0; min-height: 1.5em; font-size: 0.85rem; text-align: center; color: var(--muted-foreground); }
+
+/* On a tablet the picture goes above the two panels, and on a phone all three are in one column. */
+@media (max-width: 70rem) {
+  .desk {
+    grid-template:
+      "masthead masthead" auto
+      "bench    bench" max(30rem, 74svh)
+      "work     wiring" auto
+      / minmax(16rem, 2fr) 3fr;
+    height: auto;
+  }
+
+  .bench { border-bottom: 1px solid var(--border); }
+}
+
+@media (max-width: 44rem) {
+  .desk {
+    grid-template:
+      "masthead" auto
+      "bench" max(30rem, 100svh - 8.5rem)
+      "wiring" auto
+      "work" 36rem
+      / minmax(0, 1fr);
+  }
+
+  .decision { padding-inline: 0.75rem; }
+  .news { min-height: 3em; }
+}

@@ -43,23 +43,35 @@ view Page() {
 }
 
 view Tools() {
-  <button
-    class="ghost"
+  <Tool
+    label="Undo"
+    icon={icons.undo_2}
     disabled={session.review.verdicts.is_empty()}
     on.click={session.undo_last()}
-  >
-    <Icon name={icons.undo_2}/> "Undo"
-  </button>
-  <button class="ghost" on.click={@open_dialog = :specimens}>
-    <Icon name={icons.microscope}/> "Specimen {session.specimen_number}"
-  </button>
-  <button class="ghost" on.click={@open_dialog = :help}>
-    <Icon name={icons.circle_question_mark}/> "Help"
+  />
+  <Tool
+    label="Specimen {session.specimen_number}"
+    icon={icons.microscope}
+    on.click={@open_dialog = :specimens}
+  />
+  <Tool label="Help" icon={icons.circle_question_mark} on.click={@open_dialog = :help}/>
+}
+
+view Tool(label: Str, icon: icons.Drawing, ...button) {
+  <button class="ghost" aria-label={label} ...>
+    <Icon name={icon}/><span class="wide-only">{label}</span>
   </button>
 }
 
 view Bench() {
-  <section class="bench" aria-label="Question">
+  // On a small screen, the lists that change the picture are out of sight of it.
+  task come_into_view {
+    restart on session.current?.join, session.inspected, viewer.framing
+
+    Window.scroll_into_view("bench")
+  }
+
+  <section id="bench" class="bench" aria-label="Question">
     <Stage>
       match (session.inspected, session.current) {
         (some(pair), _) => <ConnectionHeading pair={pair}/>

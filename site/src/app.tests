@@ -73,3 +73,23 @@ test "keys give no verdicts behind a dialog" {
   tab.press("j")
   expect tab.is_enabled("Undo")
 }
+
+test "a phone shows the picture and the answers at once, with nothing cut off" {
+  tab = open_tab("/")
+  tab.resize(375, 667)
+  expect not tab.overflows_horizontally(css("html"))
+    and not tab.overflows_horizontally(css(".wiring"))
+  join = tab.bounding_box(role(:button, "Join"))
+  expect join.y + join.height <= 667.0 and tab.bounding_box(css("#picture")).height >= 280.0
+
+  tab.click(css("#queue .title", text: "KC3 + piece 1318"))
+  expect tab.bounding_box(css("#question")).y >= 0.0
+}
+
+test "random clicking and typing breaks nothing" {
+  set_time_limit(120s)
+  tab = open_tab("/")
+  tab.set_frame_rate(2)
+  tab.run_random_steps(60)
+  expect tab.is_visible("Join the Neuron Fragments")
+}

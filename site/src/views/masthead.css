@@ -26,3 +26,15 @@ progress { grid-column: 1 / -1; width: 100%; height: 6px; }
 progress::-webkit-progress-value { background: var(--synapse); transition: width 0.6s; }
 progress::-moz-progress-bar { background: var(--synapse); }
 .tools { display: flex; gap: 0.25rem; }
+
+@media (max-width: 70rem) {
+  .progress { order: 1; flex-basis: 100%; max-width: none; }
+}
+
+@media (max-width: 44rem) {
+  header { gap: 0.2rem 0; padding-inline: 0.75rem; }
+  h1 { font-size: 1rem; }
+  hgroup p { display: none; }
+  .tools { gap: 0; }
+  .tools :global(button) { padding-inline: 0.6rem; }
+}

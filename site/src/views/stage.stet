@@ -59,7 +59,12 @@ view Controls() {
     >
       <Icon name={icons.rotate_3d}/>
     </button>
-    <div class="segmented" role="group" aria-label="How much to show">
+    <div
+      class="segmented"
+      role="group"
+      aria-label="How much to show"
+      hidden={session.current is none}
+    >
       for choice in Framing.all {
         <button
           class="small"

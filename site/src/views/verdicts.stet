@@ -13,11 +13,11 @@ table outcome_of(answer: Answer) -> Str {
 }
 
 table truth_of(answer: Answer, is_one_fiber: Bool) -> Str {
-  :join | true => "✓ right"
+  :join   | true  => "✓ right"
   :reject | false => "✓ right"
-  :join | false => "✗ they were two fibers"
-  :reject | true => "✗ they were one fiber"
-  :unsure | true => "they were one fiber"
+  :join   | false => "✗ they were two fibers"
+  :reject | true  => "✗ they were one fiber"
+  :unsure | true  => "they were one fiber"
   :unsure | false => "they were two fibers"
 }
 

@@ -2,7 +2,7 @@
   grid-area: work;
   display: flex;
   flex-direction: column;
-  min-height: 0;
+  contain: size;
   border-right: 1px solid var(--border);
 }
 
