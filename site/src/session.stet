@@ -8,7 +8,7 @@ import ./rules/cells { Join }
 import ./rules/connections { CellPair, list_connections }
 import ./rules/queue { Question, rank, rivals_of }
 import ./rules/review { Answer, Review }
-import ./rules/wiring { tally, wired_in }
+import ./rules/wiring { count_wired, tally }
 import ./tissue/anatomy { neurons }
 import ./tissue/specimen { generate }
 
@@ -46,7 +46,7 @@ pub live ruled_out =
   find_ruled_out(@review, @specimen.candidates).sorted_by(it => @gains_before?.has(it.join) != true)
 
 pub live counts = tally(@review.cells, @specimen.synapses)
-pub live wired = wired_in(@counts)
+pub live wired = count_wired(@review.cells, @specimen.synapses)
 pub live loose_pieces = @review.cells.roots.count(root => root >= neurons.size)
 
 pub live counts_if_joined = {

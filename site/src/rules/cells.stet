@@ -92,6 +92,14 @@ pub fn Cells.has_body(self, piece: Size) -> Bool {
 pub fn Cells.obstacle(self, join: Join) -> Obstacle? {
   require join.a.piece < @roots.size and join.b.piece < @roots.size
   claim (result is none) == is_possible(@joins, @body_count, join)
+  claim match result {
+    some(:end_taken) => any made in @joins { share_an_end(made, join) }
+    some(:closes_loop) => are_linked(@joins, join.a.piece, join.b.piece)
+    some(:two_bodies) => not are_linked(@joins, join.a.piece, join.b.piece)
+      and reaches_body(@joins, @body_count, join.a.piece)
+      and reaches_body(@joins, @body_count, join.b.piece)
+    none => true
+  }
 
   if @taken_ends.has(join.a.id) or @taken_ends.has(join.b.id) { return :end_taken }
   if @roots[join.a.piece] == @roots[join.b.piece] { return :closes_loop }
@@ -145,4 +153,10 @@ pub fn Cells.unjoin(edit self, unwanted: Join) {
   }
 
   self = rebuilt
+}
+
+// The worst that proofreading can do is to merge two neurons. No chain of joins ever does that.
+pub proof fn neurons_never_merge(cells: Cells, one: Size, other: Size) {
+  require one < other < cells.body_count
+  claim not are_linked(cells.joins, one, other)
 }

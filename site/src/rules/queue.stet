@@ -1,14 +1,9 @@
-// The order of the questions. A synapse is wired once the pieces on both its sides are in cells
-// with a body, and the join that would wire the most synapses is asked about first.
+// The order of the questions. The join that would wire the most synapses is asked about first.
 import ./cells { Cells, Join, are_linked, is_possible, reaches_body }
 import ./review { Review }
-import ./wiring { Synapse }
+import ./wiring { Synapse, is_wired }
 
 pub data Question { join: Join, gain: Int }
-
-spec fn is_wired(joins: [Join], body_count: Int, synapse: Synapse) -> Bool {
-  reaches_body(joins, body_count, synapse.from) and reaches_body(joins, body_count, synapse.to)
-}
 
 spec fn is_newly_wired(cells: Cells, join: Join, synapse: Synapse) -> Bool {
   is_wired(cells.joins + [join], cells.body_count, synapse)

@@ -1,6 +1,6 @@
 // The table of which cells connect to which. This file keeps the rule that no synapse is ever
 // created or lost.
-import ./cells { Cells, are_linked }
+import ./cells { Cells, Join, are_linked, reaches_body }
 
 // A synapse belongs to the two pieces that touch there, whichever cells they turn out to be in.
 pub data Synapse { from: Size, to: Size }
@@ -38,10 +38,14 @@ pub fn tally(cells: Cells, synapses: [Synapse]) -> List<List<Int>> {
   table
 }
 
-// How many synapses have a cell with a body on both sides.
-pub fn wired_in(table: [List<Int>]) -> Int {
-  require table.size > 0 and table.all(row => row.size == table.size)
+// A synapse is wired once the pieces on both its sides are in cells with a body.
+pub spec fn is_wired(joins: [Join], body_count: Int, synapse: Synapse) -> Bool {
+  reaches_body(joins, body_count, synapse.from) and reaches_body(joins, body_count, synapse.to)
+}
 
-  loose = table.size - 1
-  table[..loose].sum(row => row[..loose].sum())
+pub fn count_wired(cells: Cells, synapses: [Synapse]) -> Int {
+  require synapses.all(synapse => synapse.from < cells.roots.size and synapse.to < cells.roots.size)
+  claim result == synapses.count(synapse => is_wired(cells.joins, cells.body_count, synapse))
+
+  synapses.count(synapse => cells.has_body(synapse.from) and cells.has_body(synapse.to))
 }

@@ -27,4 +27,4 @@ test "a cell can connect to itself" {
   expect tally(cells, synapses) == [[0, 1, 0], [0, 3, 1], [0, 0, 0]]
 }
 
-expect wired_in([[1, 2, 10], [3, 4, 20], [30, 40, 50]]) == 10
+expect count_wired(Cells(4, 2), synapses) == 1

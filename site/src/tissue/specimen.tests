@@ -1,3 +1,5 @@
+import random
+import ../model
 import ../rules/review { Review }
 import ../rules/wiring { tally }
 
@@ -40,4 +42,50 @@ test "answering by the key puts every cell back together" (seed: u16) {
   // No cell was grown with a synapse onto itself, and none is left loose.
   table = tally(review.cells, specimen.synapses)
   for i, row in table { expect row[i] == 0 and row[neurons.size] == 0 }
+}
+
+// Follows links to the node that stands for a whole connected part, shortening them as it goes.
+fn leader(edit links: List<Int>, node: Int) -> Int {
+  var at = node
+  while links[at] != at {
+    links[at] = links[links[at]]
+    at = links[at]
+  }
+
+  at
+}
+
+// This looks at the fibers themselves, and not at pieces, as the proofs do.
+fn expect_trees_with_one_body(specimen: Specimen, joins: [Join]) {
+  var edges = joins.map(join => (specimen.ends[join.a.id].node, specimen.ends[join.b.id].node))
+  for i, node in specimen.nodes {
+    if node.parent is some(parent) { edges.push((parent, i)) }
+  }
+
+  var links = List.filled_by(specimen.nodes.size, node => Int(node))
+  for (from, to) in edges {
+    (a, b) = (leader(edit links, from), leader(edit links, to))
+    expect a != b
+    links[a] = b
+  }
+
+  expect Set.of(specimen.bodies.map(body => leader(edit links, body))).size == neurons.size
+}
+
+test "a careless researcher who joins and undoes at random can't break a rule" (seed: u16) {
+  set_time_limit(120s)
+  specimen = generate(seed)
+  var rng = random.new(seed), review = Review(specimen.piece_count, neurons.size)
+  var joins = List<Join>()
+  for _ in 0..2 {
+    for join in rng.sample(specimen.candidates, 2000) {
+      if review.decide(join, :join) { joins.push(join) }
+    }
+
+    for _ in 0..3 { review.undo(joins.remove(rng.below(joins.size))) }
+    expect_trees_with_one_body(specimen, joins)
+    expect specimen.candidates.filter(it => review.is_open(it)) == model.possible(specimen, joins)
+    expect tally(review.cells, specimen.synapses).flat_map(row => row)
+      == model.table(specimen, joins)
+  }
 }
