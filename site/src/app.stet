@@ -88,6 +88,10 @@ view Bench() {
         <Gauges evidence={session.specimen.evidence(question.join)}/>
         <Rivals question={question}/>
         <Answers/>
+      } else {
+        <button class="primary" on.click={@open_dialog = :specimens}>
+          "Open another specimen"
+        </button>
       }
       <p class="news" role="status">
         if session.news.is_empty() and session.inspected is none and session.current is not none {

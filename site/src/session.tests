@@ -113,6 +113,8 @@ test "a specimen can be finished, and the last verdict undone" {
     and tab.is_visible("Every piece has found a cell body.")
   expect tab.texts(css("#wired")) == ["3,350 of 3,350 synapses wired"]
     and not tab.is_visible(role(:button, "Join"))
+  tab.click("Open another specimen")
+  tab.click("Cancel")
   tab.click("Undo")
   expect tab.is_visible(role(:button, "Join"))
 }

@@ -70,7 +70,7 @@ test "the scale bar is as long as it says" {
   expect tab.bounding_box(css(".scale")).width < side * 1.8 / 9.0
   tab.click("Brain")
   expect tab.texts(css(".scale")) == ["20 µm"]
-  expect tab.bounding_box(css(".scale")).width.is_near(side * 20.0 / 156.0, 1.0)
+  expect tab.bounding_box(css(".scale")).width.is_near(side * 20.0 / 168.0, 1.0)
 }
 
 test "the camera flies in from the whole brain, and a drag on the way stops only the rocking" {

@@ -12,7 +12,7 @@ pub table Framing | label: Str {
   brain           | "Brain"
 }
 
-pub const whole_brain = Camera { target: at(1, 6, 0), span: 156.0, pitch: 0.1 }
+pub const whole_brain = Camera { target: at(1, 6, 0), span: 168.0, pitch: 0.1 }
 
 // The ends are seen from the side, with the cell on the left and the loose piece on the right.
 pub fn frame_join(specimen: Specimen, cells: Cells, join: Join, framing: Framing) -> Camera {

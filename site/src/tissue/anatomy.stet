@@ -2,11 +2,11 @@
 // talk to which. Specimens are grown from this plan.
 import ./vector { Vector, at }
 
-pub table Region | label: Str            | center: Vector   | radii: Vector {
-  antennal_lobe  | "Antennal lobe"       | at(-44, -22, 8)  | at(16, 15, 14)
-  calyx          | "Calyx"               | at(-10, 28, -14) | at(19, 13, 14)
-  lobes          | "Mushroom body lobes" | at(12, -20, 18)  | at(21, 12, 12)
-  lateral_horn   | "Lateral horn"        | at(48, 16, -4)   | at(16, 17, 14)
+pub table Region | center: Vector   | radii: Vector {
+  antennal_lobe  | at(-44, -22, 8)  | at(16, 15, 14)
+  calyx          | at(-10, 28, -14) | at(19, 13, 14)
+  lobes          | at(12, -20, 18)  | at(21, 12, 12)
+  lateral_horn   | at(48, 16, -4)   | at(16, 17, 14)
 }
 
 pub table Kind | label: Str {

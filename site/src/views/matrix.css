@@ -17,7 +17,7 @@ thead th span { writing-mode: vertical-rl; rotate: 180deg; }
 thead .loose { width: 3.1em; }
 .corner { width: 3.8em; line-height: 1.4; text-align: right; padding-right: 0.4em; vertical-align: bottom; }
 .corner, td.loose { color: var(--muted-foreground); }
-.hot { color: var(--night); font-weight: 600; }
+.hot { color: var(--night); font-weight: 500; letter-spacing: -0.04em; }
 .changing { box-shadow: inset 0 0 0 1.5px var(--second); }
 abbr { text-decoration: none; }
 tbody tr:last-child td { font-size: 0.85em; letter-spacing: -0.03em; }
@@ -30,6 +30,7 @@ td button {
   min-height: 0;
   padding: 0;
   font: inherit;
+  letter-spacing: inherit;
   color: inherit;
   text-align: center;
   cursor: pointer;
