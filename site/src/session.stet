@@ -118,9 +118,8 @@ pub fn open(number: SpecimenNumber) {
   load()
 }
 
-pub fn start_over() {
-  @review = restore(@specimen, [])
-  save()
+pub fn start_over(number: SpecimenNumber) {
+  @notebook.change(it => it.entries.retain((other, _) => other != number))
   load()
 }
 

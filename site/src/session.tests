@@ -84,11 +84,26 @@ test "starting over asks first" {
   expect verdict_count(tab) == "0"
 }
 
+test "starting over erases the specimen that it asked about, though another tab has moved on" {
+  (one, other) = (open_tab("/"), open_tab("/"))
+  one.click("Join")
+  one.click("Specimen 4")
+  one.click("Start over")
+  open_specimen(other, 4, 7)
+  other.click("Reject")
+  one.click("Erase")
+  expect verdict_count(other) == "1"
+  open_specimen(other, 7, 4)
+  expect verdict_count(other) == "0"
+}
+
 test "verdicts still work when nothing can be saved" {
   tab = open_tab("/")
   tab.set_storage_full(true)
   tab.click("Join")
   tab.click("Join")
+  open_specimen(tab, 4, 7)
+  open_specimen(tab, 7, 4)
   expect verdict_count(tab) == "2"
 }
 

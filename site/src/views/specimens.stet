@@ -14,15 +14,17 @@ pub view SpecimenDialog(on.close) {
   action start_over() {
     skip if running
 
+    // Another tab may open a different specimen while this waits for an answer.
+    asked_about = copy session.specimen_number
     verdicts = session.review.verdicts.size.with_noun("verdict", "verdicts")
-    title = "Erase your {verdicts} on specimen {session.specimen_number}?"
+    title = "Erase your {verdicts} on specimen {asked_about}?"
     if await dialog.confirm(
       title,
       detail: "This can’t be undone.",
       accept: "Erase",
       is_destructive: true,
     ) {
-      session.start_over()
+      session.start_over(asked_about)
       await on.close()
     }
   }
