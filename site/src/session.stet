@@ -3,6 +3,7 @@
 import storage
 import ./history { find_ruled_out }
 import ./names { names_of }
+import ./news
 import ./notebook { Notebook, SpecimenNumber, entries_of, restore }
 import ./rules/cells { Join }
 import ./rules/connections { CellPair, list_connections }
@@ -28,7 +29,7 @@ pub var inspected: CellPair? = none
 pub var gains_before: Map<Join, Int>? = none
 
 // What the last verdict did, in words.
-pub var news = ""
+pub var latest_news = ""
 
 pub live questions = rank(@review, @specimen.candidates, @specimen.synapses)
 
@@ -65,51 +66,36 @@ pub fn choose(join: Join?) {
   @inspected = none
 }
 
-fn remember_queue() { @gains_before = Map.of(@questions, it => (it.join, it.gain)) }
-
 pub fn decide(answer: Answer) {
   if @inspected is not none { return }
-  question = @current else return
-  (cell, piece) = names_of(@review.cells, question.join)
-  ruled_out_before = @ruled_out.size
-  remember_queue()
-  @review.decide(question.join, answer)
-  save()
+  join = copy (@current?.join else return)
+  (cell, piece) = names_of(@review.cells, join)
+  effect = amend(it => it.decide(join, answer))
   choose(none)
-  @news = match answer {
-    :join => "Joined {piece} to {cell}: {effects(question.gain, "wired", @ruled_out.size - ruled_out_before, "ruled out")}."
-    :reject => "Kept {piece} apart from {cell}."
-    :unsure => "Set aside {piece} and {cell}."
-  }
+  @latest_news = news.of_verdict(answer, cell, piece, effect)
 }
 
 // Takes back any verdict, and asks its question again.
 pub fn undo(join: Join) {
   answer = copy (@review.verdicts.get(join) else return)
-  (wired_before, ruled_out_before) = (@wired, @ruled_out.size)
-  remember_queue()
-  @review.undo(join)
-  save()
+  effect = amend(it => it.undo(join))
   choose(join)
-  @news = if answer == :join {
-    "Undid the join: {effects(wired_before - @wired, "loose again", ruled_out_before - @ruled_out.size, "back")}."
-  } else if @review.is_open(join) {
-    "Undid the verdict, and the question is open again."
-  } else {
-    "Undid the verdict, but a later join rules that question out."
-  }
+  @latest_news = news.of_undoing(answer, @review.is_open(join), effect)
 }
 
 pub fn undo_last() {
   if @review.verdicts.keys().last() is some(join) { undo(join) }
 }
 
-fn effects(synapses: Int, synapse_fate: Str, questions: Int, question_fate: Str) -> Text {
-  first = "{synapses.with_noun("synapse", "synapses")} {synapse_fate}"
-  if questions == 0 {
-    first
-  } else {
-    "{first}, {questions.with_noun("other question", "other questions")} {question_fate}"
+// Changes the verdicts, saves them, and measures what that did.
+fn amend(change: fn(edit Review)) -> news.Effect {
+  (wired_before, ruled_out_before) = (@wired, @ruled_out.size)
+  @gains_before = Map.of(@questions, it => (it.join, it.gain))
+  change(edit @review)
+  save()
+  news.Effect {
+    synapses: (@wired - wired_before).abs(),
+    questions: (@ruled_out.size - ruled_out_before).abs(),
   }
 }
 
@@ -138,7 +124,7 @@ fn load() {
   @review = saved_review()
   choose(none)
   @gains_before = none
-  @news = ""
+  @latest_news = ""
 }
 
 fn saved_review() -> Review {

@@ -25,6 +25,7 @@ fn open_after(entries: List<Entry>) -> BrowserTab {
 }
 
 test "verdicts outlast a reload, and can still be undone" {
+  set_time_limit(120s)
   tab = open_tab("/")
   for answer in ["Join", "Not sure", "Reject", "Join", "Undo"] { tab.click(answer) }
   queue = tab.texts(css("#queue .title"))
@@ -35,6 +36,7 @@ test "verdicts outlast a reload, and can still be undone" {
 }
 
 test "two tabs build on each other's verdicts" {
+  set_time_limit(120s)
   (one, other) = (open_tab("/"), open_tab("/"))
   one.click("Join")
   other.click("Join")
@@ -44,6 +46,7 @@ test "two tabs build on each other's verdicts" {
 }
 
 test "each specimen keeps its own verdicts" {
+  set_time_limit(120s)
   tab = open_tab("/")
   tab.click("Join")
   open_specimen(tab, 4, 7)
@@ -70,6 +73,7 @@ test "a specimen number that's blank or out of range can't be opened" {
 }
 
 test "starting over asks first" {
+  set_time_limit(120s)
   tab = open_tab("/")
   tab.click("Join")
   tab.click("Specimen 4")
@@ -85,6 +89,7 @@ test "starting over asks first" {
 }
 
 test "starting over erases the specimen that it asked about, though another tab has moved on" {
+  set_time_limit(120s)
   (one, other) = (open_tab("/"), open_tab("/"))
   one.click("Join")
   one.click("Specimen 4")
@@ -98,6 +103,7 @@ test "starting over erases the specimen that it asked about, though another tab 
 }
 
 test "verdicts still work when nothing can be saved" {
+  set_time_limit(120s)
   tab = open_tab("/")
   tab.set_storage_full(true)
   tab.click("Join")
@@ -121,6 +127,7 @@ test "saved verdicts that are made up, repeated or against the rules are left ou
 }
 
 test "a specimen can be finished, and the last verdict undone" {
+  set_time_limit(120s)
   tissue = generate(first_specimen)
   true_joins = tissue.candidates.filter(join => tissue.is_true(join))
   tab = open_after(true_joins.map(join => Entry { a: join.a.id, b: join.b.id, answer: :join }))

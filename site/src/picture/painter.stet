@@ -17,19 +17,7 @@ pub fn paint(pen: CanvasRenderingContext2D, specimen: Specimen, scene: Scene, le
   bundles = bundle(specimen, scene, lens)
   for tier in Tier.all { paint_fibers(pen, bundles.filter(it => it.ink.tier == tier)) }
   paint_synapses(pen, scene.synapses, lens)
-  if is_close(lens) {
-    for gap in scene.rival_gaps { paint_dots(pen, gap, lens, "hsl(250 80% 80%)", 2) }
-  }
-
-  if scene.gap is some(gap) {
-    if is_close(lens) {
-      paint_dots(pen, gap, lens, "white", 4)
-      for end in [gap.from, gap.to] { paint_ring(pen, end, lens, 5) }
-    } else {
-      paint_ring(pen, gap.from.toward(gap.to, 0.5), lens, 6.0 + 1.5 * lens.scale())
-    }
-  }
-
+  if scene.gap is some(gap) { paint_gaps(pen, gap, scene.rival_gaps, lens) }
   for label in scene.labels { paint_label(pen, label, lens) }
 }
 
@@ -82,7 +70,16 @@ fn paint_synapses(pen: CanvasRenderingContext2D, sites: [Vector], lens: Lens) {
 }
 
 // From close by a gap is a dotted line, and from far away it's ringed, so that it can be found.
-fn is_close(lens: Lens) -> Bool { lens.camera.span < 24.0 }
+fn paint_gaps(pen: CanvasRenderingContext2D, gap: Gap, rival_gaps: [Gap], lens: Lens) {
+  if lens.camera.span >= 24.0 {
+    paint_ring(pen, gap.from.toward(gap.to, 0.5), lens, 6.0 + 1.5 * lens.scale())
+    return
+  }
+
+  for rival in rival_gaps { paint_dots(pen, rival, lens, "hsl(250 80% 80%)", 2) }
+  paint_dots(pen, gap, lens, "white", 4)
+  for end in [gap.from, gap.to] { paint_ring(pen, end, lens, 5) }
+}
 
 fn paint_dots(pen: CanvasRenderingContext2D, gap: Gap, lens: Lens, style: Str, width: F64) {
   start = lens.project(gap.from) else return

@@ -37,31 +37,17 @@ pub fn ink_for(neuron: Size) -> Ink {
   Ink { hue: (F64(neuron) * 137.5 + 20.0).floor_mod(360.0), saturation: 85, lightness: 64 }
 }
 
-// The two cells that a join would link, and the pieces that compete for the same ends.
+// The two cells that a join would link, and the cells that compete for the same ends.
 pub fn of_question(specimen: Specimen, cells: Cells, join: Join, rivals: [Join]) -> Scene {
   Join { a, b } = facing(cells, join)
-  rival_pieces = rivals.flat_map(other => [other.a.piece, other.b.piece])
-  (first_root, second_root) = (cells.roots[a.piece], cells.roots[b.piece])
+  piece = cells.roots[b.piece]
+  rival_cells = rivals.flat_map(it => [cells.roots[it.a.piece], cells.roots[it.b.piece]])
+  featured = [cells.roots[a.piece], piece] + rival_cells
   Scene {
-    inks: [first, second, rival, backdrop],
-    ink_of: List.filled_by(specimen.piece_count, piece => {
-      root = cells.roots[piece]
-      if root == first_root {
-        0
-      } else if root == second_root {
-        1
-      } else if rival_pieces.has(piece) {
-        2
-      } else {
-        3
-      }
-    }),
+    inks: [first, second] + List.filled(rival_cells.size, rival) + [backdrop],
+    ink_of: cells.roots.map(root => featured.find(root) else featured.size),
     joins: cells.joins,
-    synapses: sites_where(
-      specimen,
-      cells,
-      (pre, post) => pre == second_root or post == second_root,
-    ),
+    synapses: sites_where(specimen, cells, (from, to) => from == piece or to == piece),
     gap: gap_of(specimen, join),
     rival_gaps: rivals.map(it => gap_of(specimen, it)),
   }
@@ -71,13 +57,7 @@ pub fn of_question(specimen: Specimen, cells: Cells, join: Join, rivals: [Join])
 pub fn of_connection(specimen: Specimen, cells: Cells, pair: CellPair) -> Scene {
   Scene {
     inks: [first, second, backdrop],
-    ink_of: cells.roots.map(root => if root == pair.from {
-      0
-    } else if root == pair.to {
-      1
-    } else {
-      2
-    }),
+    ink_of: cells.roots.map(root => [pair.from, pair.to].find(root) else 2),
     joins: cells.joins,
     synapses: sites_where(specimen, cells, (from, to) => from == pair.from and to == pair.to),
     labels: [

@@ -1,0 +1,31 @@
+// The sentence that says what a verdict, or undoing one, has just done.
+import ./rules/review { Answer }
+
+// How many synapses were wired or came loose, and how many other questions left or returned.
+pub data Effect { synapses: Int, questions: Int }
+
+pub fn of_verdict(answer: Answer, cell: Str, piece: Str, effect: Effect) -> Text {
+  match answer {
+    :join => "Joined {piece} to {cell}: {effect.describe("wired", "ruled out")}."
+    :reject => "Kept {piece} apart from {cell}."
+    :unsure => "Set aside {piece} and {cell}."
+  }
+}
+
+pub fn of_undoing(answer: Answer, is_open_again: Bool, effect: Effect) -> Text {
+  if answer == :join {
+    return "Undid the join: {effect.describe("loose again", "back")}."
+  }
+
+  if is_open_again { return "Undid the verdict, and the question is open again." }
+  "Undid the verdict, but a later join rules that question out."
+}
+
+fn Effect.describe(self, synapse_fate: Str, question_fate: Str) -> Text {
+  synapses = "{@synapses.with_noun("synapse", "synapses")} {synapse_fate}"
+  if @questions == 0 { return synapses }
+  "{synapses}, {@questions.with_noun("other question", "other questions")} {question_fate}"
+}
+
+expect of_verdict(:join, "LN", "piece 20", Effect { synapses: 1, questions: 0 })
+  == "Joined piece 20 to LN: 1 synapse wired."
