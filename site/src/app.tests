@@ -11,6 +11,7 @@ test "the first question is the one that would wire the most" {
   expect tab.texts(css("#stake")) == ["Joining them would wire {gain} synapses."]
   expect tab.texts(css("#wired")) == ["{model.wired(specimen, [])} of 3,350 synapses wired"]
   expect tab.texts(css("#loose")) == ["2,257 loose pieces"]
+  expect tab.value(css("progress")) == "310" and tab.attribute(css("progress"), "max") == "3350"
 }
 
 // The ends are 1.21 µm apart with radii of 0.247 and 0.222, and the sharper turn's cosine is 0.954.
@@ -19,18 +20,23 @@ test "the evidence is that of the two ends in the question" {
   expect tab.texts(css("#question")) == ["Does piece 1057 continue KC1?"]
   expect tab.texts(css(".reading")) == ["18° turn", "90% alike", "1.2 µm gap"]
   expect tab.texts(css(".rating")) == ["good", "good", "good"]
+
+  // The rival's ends are less alike, and much further apart.
+  tab.click("Reject")
+  expect tab.texts(css(".reading")) == ["25° turn", "80% alike", "1.9 µm gap"]
+  expect tab.texts(css(".rating")) == ["good", "good", "poor"]
 }
 
 test "joining wires the synapses that it promised, and says what it ruled out" {
   specimen = generate(first_specimen)
   (join, _) = model.queue(specimen, [])[0]
-  expect model.possible(specimen, [join]).size == specimen.candidates.size - 1 - 2
+  expect model.possible(specimen, [join]).size == specimen.candidates.size - 1 - 3
   tab = open_tab("/")
   tab.click("Join")
   expect tab.texts(css("#wired")) == ["{310 + 166} of 3,350 synapses wired"]
   expect tab.texts(css("#loose")) == ["2,256 loose pieces"]
   expect tab.texts(css(".news"))
-    == ["Joined piece 1057 to KC1: 166 synapses wired, 2 other questions ruled out."]
+    == ["Joined piece 1057 to KC1: 166 synapses wired, 3 other questions ruled out."]
 }
 
 test "any other answer wires nothing, and moves on to the piece's rival" {

@@ -1,6 +1,6 @@
-import json
 import test_tabs { BrowserTab, css, open_blank_tab, open_tab, role }
-import ./notebook { Entry }
+import ./pages { open_after, open_with }
+import ./rules/cells { End }
 import ./tissue/specimen { first_specimen }
 
 with test_tabs
@@ -11,17 +11,6 @@ fn open_specimen(tab: BrowserTab, from: Int, to: Int) {
   tab.click("Specimen {from}")
   tab.type(css("dialog input"), "{to}")
   tab.click("Open")
-}
-
-fn open_with(saved: Str) -> BrowserTab {
-  tab = open_tab("/")
-  tab.store(:local, "notebook", saved, is_heard: false)
-  tab.reload()
-  tab
-}
-
-fn open_after(entries: List<Entry>) -> BrowserTab {
-  open_with(json.encode(Notebook { entries: Map.of([first_specimen], it => (it, entries)) }))
 }
 
 test "verdicts outlast a reload, and can still be undone" {
@@ -51,6 +40,7 @@ test "each specimen keeps its own verdicts" {
   tab.click("Join")
   open_specimen(tab, 4, 7)
   expect tab.has_text(css("#wired"), "of {generate(7).synapses.size.with_commas()} synapses")
+  expect tab.count(css(".moved")) == 0
   expect verdict_count(tab) == "0" and tab.has_text(css(".news"), "Drag the picture")
   tab.click("Reject")
   tab.click("Reject")
@@ -121,8 +111,8 @@ test "saved text that can't be read gives a fresh start" {
 test "saved verdicts that are made up, repeated or against the rules are left out" {
   competing =
     generate(first_specimen).candidates.filter(join => join.a.id == 3520 or join.b.id == 3520)
-  entries = competing.map(join => Entry { a: join.a.id, b: join.b.id, answer: :join })
-  tab = open_after([Entry { a: -5, b: 99999, answer: :join }] + entries + entries)
+  made_up = Join { a: End { id: 5, piece: 0 }, b: End { id: 99_999, piece: 0 } }
+  tab = open_after([made_up] + competing + competing, :join)
   expect competing.size > 1 and verdict_count(tab) == "1"
 }
 
@@ -130,7 +120,7 @@ test "a specimen can be finished, and the last verdict undone" {
   set_time_limit(120s)
   tissue = generate(first_specimen)
   true_joins = tissue.candidates.filter(join => tissue.is_true(join))
-  tab = open_after(true_joins.map(join => Entry { a: join.a.id, b: join.b.id, answer: :join }))
+  tab = open_after(true_joins, :join)
   expect tab.is_visible("Every question is answered")
     and tab.is_visible("Every piece has found a cell body.")
   expect tab.texts(css("#wired")) == ["3,350 of 3,350 synapses wired"]
@@ -143,7 +133,7 @@ test "a specimen can be finished, and the last verdict undone" {
 
 test "rejecting everything leaves the pieces loose, and says so" {
   candidates = generate(first_specimen).candidates
-  tab = open_after(candidates.map(join => Entry { a: join.a.id, b: join.b.id, answer: :reject }))
+  tab = open_after(candidates, :reject)
   expect tab.is_visible("2,257 pieces found no cell body. Undo a verdict to ask it again.")
   expect tab.is_visible("No questions are left.")
 }

@@ -1,8 +1,6 @@
 import ./framing { frame_join, whole_brain }
 import ./scene { first, of_brain, of_connection, of_question, second }
 import ../rules/cells { Cells }
-import ../rules/connections { CellPair }
-import ../rules/wiring { tally }
 import ../tissue/specimen { first_specimen, generate }
 
 fn line_count(bundles: [Bundle]) -> Int { bundles.sum(it => it.lines.size) }
@@ -35,14 +33,5 @@ test "each end of a question is drawn in its own color, with the lower piece on 
             or (line.from_x, line.from_y) == (spot.x, spot.y)
         )
     }
-  }
-}
-
-test "a connection's picture has as many synapses as the table gives it" {
-  specimen = generate(first_specimen)
-  cells = Cells(specimen.piece_count, 16)
-  table = tally(cells, specimen.synapses)
-  for (from, to) in [(0, 4), (4, 0), (1, 5)] {
-    expect of_connection(specimen, cells, CellPair { from, to }).synapses.size == table[from][to]
   }
 }

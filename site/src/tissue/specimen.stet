@@ -1,20 +1,19 @@
 // A block of traced tissue: its pieces, its synapses, and the joins that are worth asking about.
 import random { Rng }
-import ./anatomy { neurons }
 import ../rules/cells { End, Join }
-import ./evidence { Evidence, Tip, compare, widest_gap }
+import ../rules/wiring { Synapse }
+import ./anatomy { neurons }
+import ./candidates { propose }
+import ./evidence { Evidence, Tip, compare }
 import ./grid { close_pairs }
 import ./growth { Node, grow_all }
 import ./tracing { LooseEnd, Tracing, trace }
 import ./vector { Vector }
-import ../rules/wiring { Synapse }
 
 // Newcomers get this seed, whose first questions are a gentle mix of true and false.
 pub const first_specimen = 4
 
 const contact_reach = 1.3
-const least_fit = 0.04
-const decoys_per_end = 2
 
 pub data Specimen {
   nodes: List<Node>,
@@ -47,8 +46,7 @@ pub fn generate(seed: Int) -> Specimen {
     candidates: [],
   }
 
-  specimen.candidates = specimen.find_candidates()
-  rng.shuffle(edit specimen.candidates)
+  specimen.candidates = propose(specimen, edit rng)
   specimen
 }
 
@@ -71,37 +69,6 @@ fn find_contacts(nodes: [Node], edit rng: Rng) -> List<(Size, Size)> {
 
   contacts
 }
-
-// Every loose piece broke off at one end, its stem. Each stem is asked about with the end that it
-// really broke from, and with the few others that look most like that.
-fn Specimen.find_candidates(self) -> List<Join> {
-  var nearby = List<(F64, Join)>()
-  for (a, b) in close_pairs(@ends.map(end => @nodes[end.node].position), widest_gap) {
-    join = Join { a: @end(a), b: @end(b) }
-    if join.a.piece != join.b.piece and (@is_stem(join.a) or @is_stem(join.b)) {
-      nearby.push((@evidence(join).fit(), join))
-    }
-  }
-
-  nearby.sort_by(((fit, _)) => -fit)
-  var candidates = List<Join>(), decoys_at = List.filled(@ends.size, 0)
-  for (fit, join) in nearby {
-    if @is_true(join) {
-      candidates.push(join)
-    } else if fit >= least_fit
-        and max(decoys_at[join.a.id], decoys_at[join.b.id]) < decoys_per_end {
-      candidates.push(join)
-      decoys_at[join.a.id] += 1
-      decoys_at[join.b.id] += 1
-    }
-  }
-
-  candidates
-}
-
-fn Specimen.is_stem(self, end: End) -> Bool { @nodes[@ends[end.id].node].parent is none }
-
-fn Specimen.end(self, id: Size) -> End { End { id, piece: @piece_of[@ends[id].node] } }
 
 pub fn Specimen.tip(self, end: End) -> Tip {
   loose = @ends[end.id]

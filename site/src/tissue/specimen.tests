@@ -2,12 +2,13 @@ import random
 import ../model
 import ../rules/review { Review }
 import ../rules/wiring { tally }
+import ./evidence { widest_gap }
 
 // Saved verdicts name ends by their numbers. If this fails, they no longer mean what they did.
 test "the first specimen is what it has always been" {
   specimen = generate(first_specimen)
   expect (specimen.piece_count, specimen.ends.size) == (2273, 7773)
-  expect (specimen.synapses.size, specimen.candidates.size) == (3350, 5168)
+  expect (specimen.synapses.size, specimen.candidates.size) == (3350, 5376)
 }
 
 test "candidates are different pairs of nearby ends, on different pieces" (seed: u16) {

@@ -88,8 +88,13 @@ view QueueRow(question: Question, top_gain: Int) {
 }
 
 fn movement_of(question: Question) -> Text? {
-  before = (try session.gains_before).get(question.join) else return "back"
-  if question.gain > before { return "▲ {question.gain - before}" }
-  if question.gain < before { return "▼ {before - question.gain}" }
+  movement_between((try session.gains_before).get(question.join), question.gain)
+}
+
+// A question that had no gain before wasn't in the queue.
+fn movement_between(gain_before: Int?, gain: Int) -> Text? {
+  before = gain_before else return "back"
+  if gain > before { return "▲ {gain - before}" }
+  if gain < before { return "▼ {before - gain}" }
   none
 }

@@ -1,5 +1,6 @@
-import test_tabs { BrowserTab, css, open_tab }
+import test_tabs { BrowserTab, css, open_tab, wait }
 import ../model
+import ../pages { open_after }
 import ../rules/cells { Join }
 import ../tissue/specimen { Specimen, first_specimen, generate }
 
@@ -28,7 +29,7 @@ test "a question whose stake has grown says by how much" {
   set_time_limit(120s)
   specimen = generate(first_specimen)
   (join, _) = model.queue(specimen, [])[6]
-  growths = model.queue(specimen, [join])[..10]
+  growths = model.queue(specimen, [join])[..13]
     .map(((other, gain)) => gain - model.gain(specimen, [], other))
     .filter(growth => growth > 0)
   expect growths == [66, 29]
@@ -63,20 +64,24 @@ fn open_pile(tab: BrowserTab, label: Str) { tab.click(css(".piles span", text: l
 test "questions that a join makes impossible leave the queue, and return when it's undone" {
   tab = open_tab("/")
   at_first = tab.texts(css("#queue .title"))[..10].list()
-  expect at_first.has("KC3 + piece 1057") and pile_sizes(tab) == ["5,168", "0", "0"]
+  expect at_first.has("KC3 + piece 1057") and pile_sizes(tab) == ["5,376", "0", "0"]
   expect tab.is_disabled("Undo")
 
   tab.click("Join")
   expect not tab.texts(css("#queue .title")).has("KC3 + piece 1057")
-  expect pile_sizes(tab) == ["5,165", "2", "1"]
+  expect pile_sizes(tab) == ["5,372", "3", "1"]
   open_pile(tab, "Ruled out")
   expect tab.texts(css("#ruled-out .title")).has("KC3 + piece 1057 of KC1")
-  expect tab.texts(css("#ruled-out small")).all(text => text == "One of its ends is already joined")
+  expect tab.texts(css("#ruled-out small")).sorted() == [
+    "It would link two cell bodies",
+    "One of its ends is already joined",
+    "One of its ends is already joined",
+  ]
 
   tab.click("Undo")
   expect tab.texts(css(".news"))
-    == ["Undid the join: 166 synapses loose again, 2 other questions back."]
-  expect tab.count(css("#ruled-out li")) == 0 and pile_sizes(tab) == ["5,168", "0", "0"]
+    == ["Undid the join: 166 synapses loose again, 3 other questions back."]
+  expect tab.count(css("#ruled-out li")) == 0 and pile_sizes(tab) == ["5,376", "0", "0"]
   open_pile(tab, "Queue")
   expect tab.texts(css("#queue .title"))[..10] == at_first
   expect tab.texts(css(".moved"))[..2] == ["back", "back"]
@@ -140,4 +145,38 @@ test "the answer key stays hidden until it's asked for, and then marks each mist
   ]
   tab.click("Undo MBO2 + piece 1691")
   expect tab.texts(css("#score")) == ["3 of 4 right"]
+}
+
+// Whether two candidates link the same two pieces, by different ends.
+fn are_parallel(x: Join, y: Join) -> Bool {
+  (x.a.piece, x.b.piece) == (y.a.piece, y.b.piece) and x.a != y.a and x.b != y.b
+}
+
+test "a second join between the same two pieces is ruled out as a loop" {
+  set_time_limit(120s)
+  candidates = generate(first_specimen).candidates
+  join =
+    candidates.first_where(x => candidates.any(y => are_parallel(x, y))) else panic("there's none")
+  tab = open_after([join], :join)
+  open_pile(tab, "Ruled out")
+  expect tab.texts(css("#ruled-out small")).has("It would make a loop")
+}
+
+test movement_between {
+  some(5), 8 => some("▲ 3")
+  some(8), 5 => some("▼ 3")
+  some(5), 5 => none
+  none, 5    => some("back")
+}
+
+// The first gap is at x = 0.3 and y = 3.1, and the map is centered on (1, 6) and is 116 µm high.
+test "the map rings the place that the question is about" {
+  tab = open_tab("/")
+  wait(50ms)
+  map = css(".locator canvas")
+  box = tab.bounding_box(map)
+  scale = box.height / 116.0
+  (x, y) = (box.width / 2.0 - 0.7 * scale, box.height / 2.0 + 3.0 * scale)
+  color = tab.color_at(map, x + 6.0 + 1.5 * scale, y)
+  expect color.a > 100 and min(color.r, color.g) > 200
 }

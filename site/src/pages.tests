@@ -1,0 +1,21 @@
+// Ways to open the page for a test.
+import json
+import test_tabs { BrowserTab, open_tab }
+import ./notebook { Entry, Notebook }
+import ./rules/cells { Join }
+import ./rules/review { Answer }
+import ./tissue/specimen { first_specimen }
+
+pub fn open_with(saved: Str) -> BrowserTab {
+  tab = open_tab("/")
+  tab.store(:local, "notebook", saved, is_heard: false)
+  tab.reload()
+  tab
+}
+
+// Opens the first specimen as if each of these questions had been given this answer.
+pub fn open_after(joins: [Join], answer: Answer) -> BrowserTab {
+  var notebook = Notebook {}
+  notebook.entries[first_specimen] = joins.map(join => Entry { a: join.a.id, b: join.b.id, answer })
+  open_with(json.encode(notebook))
+}
