@@ -136,7 +136,6 @@ pub fn Cells.unjoin(edit self, unwanted: Join) {
 
   var rebuilt = Cells(@roots.size, @body_count)
   for done, join in @joins {
-    invariant rebuilt.roots.size == @roots.size and rebuilt.body_count == @body_count
     invariant rebuilt.joins == @joins[..done].filter(other => other != unwanted)
 
     // Fewer joins link fewer pieces, so each join that was possible then is possible now.

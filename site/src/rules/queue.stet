@@ -47,7 +47,6 @@ proof fn reaches_body_after(cells: Cells, join: Join, piece: Size) {
   claim reaches_body(cells.joins + [join], cells.body_count, piece)
     == (root < cells.body_count or (low < cells.body_count and root == high))
 
-  prove if root < cells.body_count { are_linked(cells.joins + [join], piece, root) }
   prove if low < cells.body_count and root == high { are_linked(cells.joins + [join], piece, low) }
 }
 
