@@ -20,8 +20,8 @@
 .caption {
   position: absolute;
   inset: 0 0 auto;
-  padding: 0.9rem 1.1rem 1.6rem;
-  background: linear-gradient(var(--night) 20%, transparent);
+  padding: 0.9rem 1.1rem 2rem;
+  background: linear-gradient(var(--night), hsl(226 45% 6% / 0.8) 65%, transparent);
   text-shadow: 0 0 6px var(--night), 0 0 3px var(--night);
   pointer-events: none;
 }
