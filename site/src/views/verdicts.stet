@@ -67,12 +67,11 @@ view VerdictRow(verdict: PastVerdict) {
     }
   </div>
 
-  // A double click's second half would land on the row that moves up into this one's place.
   <button
     class="ghost icon small"
     aria-label="Undo {verdict.title}"
     data-tip="Undo this verdict"
-    on.click={if event.click_count != 2 { session.undo(verdict.join) }}
+    on.click={session.undo(verdict.join)}
   >
     <Icon name={icons.undo_2}/>
   </button>
