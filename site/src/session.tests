@@ -24,6 +24,33 @@ test "verdicts outlast a reload, and can still be undone" {
   expect tab.is_disabled("Undo") and tab.texts(css("#wired b")) == ["310"]
 }
 
+// This is what a browser holds today. Each specimen's first verdict is on two twigs that pass.
+const saved_by_first_version = """
+  \{"open": 9999, "entries": [
+    [4, [
+      \{"a": 4485, "b": 6206, "answer": "unsure"},
+      \{"a": 3520, "b": 4442, "answer": "reject"},
+      \{"a": 3519, "b": 3520, "answer": "join"}]],
+    [9999, [
+      \{"a": 2781, "b": 4074, "answer": "join"},
+      \{"a": 3842, "b": 4280, "answer": "unsure"}]]]}
+  """
+
+test "verdicts that the first version saved still mean what they did" {
+  set_time_limit(120s)
+  tab = open_with(saved_by_first_version)
+  tab.click(css(".piles span", text: "Verdicts"))
+  expect tab.texts(css("#verdicts .title")) == ["KC2 + piece 1252", "KC3 + piece 813"]
+  expect tab.texts(css("#verdicts .outcome")) == ["Not sure", "Joined"]
+  expect tab.texts(css("#wired")) == ["{223 + 109} of 3,584 synapses wired"]
+
+  open_specimen(tab, 9999, 4)
+  expect tab.texts(css("#verdicts .title"))
+    == ["KC1 + piece 1057", "KC3 + piece 1057", "MBO2 + piece 1318"]
+  expect tab.texts(css("#verdicts .outcome")) == ["Joined", "Rejected", "Not sure"]
+  expect tab.texts(css("#wired")) == ["{310 + 166} of 3,350 synapses wired"]
+}
+
 test "two tabs build on each other's verdicts" {
   set_time_limit(120s)
   (one, other) = (open_tab("/"), open_tab("/"))

@@ -1,7 +1,10 @@
+import codec
 import random
+import sha256 { sha256 }
 import ../model
 import ../rules/review { Review }
 import ../rules/wiring { tally }
+import ./anatomy { Role }
 import ./evidence { widest_gap }
 
 // Saved verdicts name ends by their numbers. If this fails, they no longer mean what they did.
@@ -11,12 +14,55 @@ test "the first specimen is what it has always been" {
   expect (specimen.synapses.size, specimen.candidates.size) == (3350, 5376)
 }
 
+fn digest(lines: [Text]) -> Text { codec.hex(sha256(lines.join("\n"))[..6]) }
+
+// Digests of all that gives a saved verdict its meaning: where each end is and what it continues,
+// which two ends each candidate names and which of them first, and what each piece carries.
+fn fingerprint(number: Int) -> (Text, Text, Text) {
+  specimen = generate(number)
+  ends = specimen.ends.map(end => {
+    place = specimen.nodes[end.node].position
+    "{end.node} {specimen.piece_of[end.node]} {place.x} {place.y} {place.z} {end.continues_at else -1}"
+  })
+
+  // Their order only breaks ties in the queue, so it's left out.
+  candidates = specimen.candidates.map(it => "{it.a.id} {it.a.piece} {it.b.id} {it.b.piece}")
+  synapses = specimen.synapses.map(it => "{it.from} {it.to}")
+  (digest(ends), digest(candidates.sorted()), digest(synapses))
+}
+
+// Don't paste in new digests: verdicts that people have saved would be lost, or land on other ends.
+test fingerprint {
+  1    => ("96645be4f1ac", "2a5523b84dcb", "06222885007e")
+  4    => ("da2361f5f031", "ea2f90fb4daf", "b4f79f8efafe")
+  7    => ("a3a2cdfc62b3", "f847f9ce1d37", "c34a07ab8fea")
+  500  => ("34281ad506b0", "cb62c32358a1", "b3b5319d5ff8")
+  9999 => ("9fab3d7bdf8c", "dab98a6d2135", "f966862f1005")
+}
+
 test "candidates are different pairs of nearby ends, on different pieces" (seed: u16) {
   specimen = generate(seed)
   pairs = specimen.candidates.map(it => (min(it.a.id, it.b.id), max(it.a.id, it.b.id)))
   expect Set.of(pairs).size == pairs.size
   for join in specimen.candidates {
     expect join.a.piece != join.b.piece and specimen.evidence(join).gap <= widest_gap
+  }
+}
+
+// The proofs take a candidate's word for which pieces it joins, and a synapse's for where it is.
+test "candidates and synapses name the pieces that they're really on" (seed: u16) {
+  specimen = generate(seed)
+  for end in specimen.candidates.flat_map(join => [join.a, join.b]) {
+    expect end.piece == specimen.piece_of[specimen.ends[end.id].node]
+  }
+
+  var nodes_of = List.filled(specimen.piece_count, List<Node>())
+  for i, node in specimen.nodes { nodes_of[specimen.piece_of[i]].push(node) }
+  for i, synapse in specimen.synapses {
+    site = specimen.synapse_sites[i]
+    for (piece, role) in [(synapse.from, Role.axon), (synapse.to, Role.dendrite)] {
+      expect nodes_of[piece].any(it => it.role == role and it.position.distance_to(site) < 0.66)
+    }
   }
 }
 
