@@ -21,3 +21,15 @@ test "each ruled out candidate has its reason" {
     (between(20, 30), :end_taken), (between(21, 1), :closes_loop), (between(21, 10), :two_bodies),
   ]
 }
+
+test "a question with a verdict isn't ruled out, though its end has since been joined" {
+  for answer in [Answer.reject, :unsure] {
+    var review = Review(4, 2)
+    review.decide(between(20, 10), answer)
+    review.decide(between(20, 0), :join)
+    expect find_ruled_out(review, [between(20, 10), between(20, 0)]).is_empty()
+    review.undo(between(20, 10))
+    expect find_ruled_out(review, [between(20, 10), between(20, 0)])
+      == [RuledOut { join: between(20, 10), obstacle: :end_taken }]
+  }
+}

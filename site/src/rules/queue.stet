@@ -1,6 +1,6 @@
 // The order of the questions. The join that would wire the most synapses is asked about first.
 import ./cells { Cells, Join, are_linked, is_possible, reaches_body }
-import ./review { Review }
+import ./review { Review, awaits_verdict }
 import ./wiring { Synapse, is_wired }
 
 pub data Question { join: Join, gain: Int }
@@ -78,6 +78,10 @@ pub fn rank(review: Review, candidates: [Join], synapses: [Synapse]) -> List<Que
 
   // The queue has the open candidates, and nothing else.
   claim result.size == candidates.count(join => review.is_open(join))
+  claim is_permutation(
+    result.map(it => it.join),
+    candidates.filter(join => awaits_verdict(review, join)),
+  )
   claim every join in candidates {
     if review.is_open(join) { result.any(it => it.join == join) }
   }

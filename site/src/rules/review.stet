@@ -19,8 +19,12 @@ pub fn Review.new(piece_count: Size, body_count: Size) -> Review {
 }
 
 // Whether this join is still a question: it has no verdict, and no verdict has ruled it out.
+pub spec fn awaits_verdict(review: Review, join: Join) -> Bool {
+  not review.verdicts.has(join) and is_possible(review.cells.joins, review.cells.body_count, join)
+}
+
 pub fn Review.is_open(self, join: Join) -> Bool {
-  claim result == (not @verdicts.has(join) and is_possible(@cells.joins, @cells.body_count, join))
+  claim result == awaits_verdict(self, join)
 
   not @verdicts.has(join) and @cells.obstacle(join) is none
 }
