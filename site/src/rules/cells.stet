@@ -44,6 +44,38 @@ pub spec fn is_possible(joins: [Join], body_count: Int, join: Join) -> Bool {
       and reaches_body(joins, body_count, join.b.piece))
 }
 
+// Taking back a join never links two pieces.
+proof fn fewer_joins_link_less(joins: [Join], unwanted: Join, from: Int, to: Int) {
+  claim if are_linked(joins.filter(join => join != unwanted), from, to) {
+    are_linked(joins, from, to)
+  }
+
+  if joins.last() is some(last) {
+    spec earlier = joins[..joins.size - 1]
+    fewer_joins_link_less(earlier, unwanted, from, to)
+    fewer_joins_link_less(earlier, unwanted, from, last.a.piece)
+    fewer_joins_link_less(earlier, unwanted, from, last.b.piece)
+    fewer_joins_link_less(earlier, unwanted, last.a.piece, to)
+    fewer_joins_link_less(earlier, unwanted, last.b.piece, to)
+  }
+}
+
+// So it never makes another join impossible.
+pub proof fn stays_possible(joins: [Join], body_count: Int, unwanted: Join, join: Join) {
+  require is_possible(joins, body_count, join)
+  claim is_possible(joins.filter(other => other != unwanted), body_count, join)
+
+  spec fewer = joins.filter(other => other != unwanted)
+  fewer_joins_link_less(joins, unwanted, join.a.piece, join.b.piece)
+  prove every body in 0..body_count {
+    (if are_linked(fewer, join.a.piece, body) { are_linked(joins, join.a.piece, body) })
+      and (if are_linked(fewer, join.b.piece, body) { are_linked(joins, join.b.piece, body) })
+  } by {
+    fewer_joins_link_less(joins, unwanted, join.a.piece, body)
+    fewer_joins_link_less(joins, unwanted, join.b.piece, body)
+  }
+}
+
 // A cell is known by its root, which is the lowest number among its pieces. So a cell has a body
 // just when its root is below `body_count`.
 pub type Cells {

@@ -1,7 +1,19 @@
 // A researcher's verdicts, and the cells that follow from them.
-import ./cells { Cells, Join, is_possible }
+import ./cells { Cells, Join, is_possible, stays_possible }
 
 pub type Answer = join | reject | unsure
+
+// The joins among these verdicts, in their order.
+pub spec fn joins_in(verdicts: [MapEntry<Join, Answer>]) -> [Join] {
+  verdicts.filter(it => it.value == :join).map(it => it.key)
+}
+
+// Whether these verdicts could be given afresh in this order, with none ruled out before its turn.
+pub spec fn can_be_replayed(verdicts: [MapEntry<Join, Answer>], body_count: Int) -> Bool {
+  last = verdicts.last() else return true
+  earlier = verdicts[..verdicts.size - 1]
+  can_be_replayed(earlier, body_count) and is_possible(joins_in(earlier), body_count, last.key)
+}
 
 pub type Review {
   pub readonly cells: Cells,
@@ -10,10 +22,14 @@ pub type Review {
 }
   // The cells have just those joins that the researcher has accepted and not undone.
   claim every join: Join { @cells.joins.has(join) == (@verdicts.get(join) == :join) }
+  claim @cells.joins == joins_in(@verdicts.entry_list())
+  // Whatever has been undone, the verdicts that are left can be given again. A reload does that.
+  claim can_be_replayed(@verdicts.entry_list(), @cells.body_count)
 
 pub fn Review.new(piece_count: Size, body_count: Size) -> Review {
   require body_count <= piece_count
   claim result.verdicts.is_empty() and result.cells.joins.is_empty()
+  claim result.cells.roots.size == piece_count and result.cells.body_count == body_count
 
   Review { cells: Cells(piece_count, body_count), verdicts: Map() }
 }
@@ -33,6 +49,10 @@ pub fn Review.is_open(self, join: Join) -> Bool {
 pub fn Review.decide(edit self, join: Join, answer: Answer) -> ignorable Bool {
   claim result == (old self).is_open(join)
   claim if result { @verdicts.get(join) == answer } else { identical(self, old self) }
+  claim if result {
+    @verdicts.entry_list() == (old @verdicts).entry_list() + [MapEntry { key: join, value: answer }]
+  }
+
   claim every other: Join {
     other == join or @verdicts.get(other) == (old @verdicts).get(other)
   }
@@ -48,6 +68,7 @@ pub fn Review.decide(edit self, join: Join, answer: Answer) -> ignorable Bool {
 // Takes back one verdict, which needn't be the latest, and keeps all the others.
 pub fn Review.undo(edit self, join: Join) {
   claim not @verdicts.has(join)
+  claim @verdicts.entry_list() == (old @verdicts).entry_list().filter(it => it.key != join)
   claim every other: Join {
     other == join or @verdicts.get(other) == (old @verdicts).get(other)
   }
@@ -55,11 +76,31 @@ pub fn Review.undo(edit self, join: Join) {
   claim @cells.joins == (old @cells.joins).filter(other => other != join)
   claim @cells.roots.size == old @cells.roots.size and @cells.body_count == old @cells.body_count
 
+  proof replays_without(@verdicts.entry_list(), @cells.body_count, join)
   @cells.unjoin(join)
   @verdicts.retain((other, _) => other != join)
 }
 
-// This is only here for the lemma below.
+proof fn replays_without(verdicts: [MapEntry<Join, Answer>], body_count: Int, unwanted: Join) {
+  require can_be_replayed(verdicts, body_count)
+
+  spec kept = verdicts.filter(it => it.key != unwanted)
+  claim can_be_replayed(kept, body_count)
+  claim joins_in(kept) == joins_in(verdicts).filter(join => join != unwanted)
+
+  if verdicts.last() is some(last) {
+    spec earlier = verdicts[..verdicts.size - 1]
+    replays_without(earlier, body_count, unwanted)
+    stays_possible(joins_in(earlier), body_count, unwanted, last.key)
+  }
+}
+
+// These two are only here for the lemmas below.
+fn undone(take review: Review, join: Join) -> Review {
+  review.undo(join)
+  review
+}
+
 fn decided_and_undone(take review: Review, join: Join, answer: Answer) -> Review? {
   if not review.decide(join, answer) { return none }
   review.undo(join)
@@ -72,4 +113,12 @@ pub proof fn undo_reopens_questions(before: Review, join: Join, answer: Answer, 
   claim if decided_and_undone(before, join, answer) returns some(after) {
     after.is_open(question) == before.is_open(question)
   }
+}
+
+// Undoing a verdict, however old, never costs the researcher a question that was open.
+pub proof fn undo_closes_nothing(before: Review, join: Join, question: Join) {
+  require awaits_verdict(before, question)
+  claim if undone(before, join) returns after { awaits_verdict(after, question) }
+
+  stays_possible(before.cells.joins, before.cells.body_count, join, question)
 }
