@@ -88,6 +88,8 @@ pub type Cells {
   claim every p in 0..@roots.size {
     every q in 0..@roots.size { (@roots[p] == @roots[q]) == are_linked(@joins, p, q) }
   }
+  // Each root is the lowest piece of its cell, so a cell's name doesn't depend on how it was made.
+  claim every piece, root in @roots { root <= piece and @roots[root] == root }
   // No join closes a loop, so each cell is a tree.
   claim every i, join in @joins { not are_linked(@joins[..i], join.a.piece, join.b.piece) }
   // Each cell body is the root of its own cell, so no cell has two.

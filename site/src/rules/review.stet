@@ -2,14 +2,15 @@
 import ./cells { Cells, Join, is_possible, stays_possible }
 
 pub type Answer = join | reject | unsure
+pub type Verdict = MapEntry<Join, Answer>
 
 // The joins among these verdicts, in their order.
-pub spec fn joins_in(verdicts: [MapEntry<Join, Answer>]) -> [Join] {
+pub spec fn joins_in(verdicts: [Verdict]) -> [Join] {
   verdicts.filter(it => it.value == :join).map(it => it.key)
 }
 
 // Whether these verdicts could be given afresh in this order, with none ruled out before its turn.
-pub spec fn can_be_replayed(verdicts: [MapEntry<Join, Answer>], body_count: Int) -> Bool {
+pub spec fn can_be_replayed(verdicts: [Verdict], body_count: Int) -> Bool {
   last = verdicts.last() else return true
   earlier = verdicts[..verdicts.size - 1]
   can_be_replayed(earlier, body_count) and is_possible(joins_in(earlier), body_count, last.key)
@@ -50,7 +51,7 @@ pub fn Review.decide(edit self, join: Join, answer: Answer) -> ignorable Bool {
   claim result == (old self).is_open(join)
   claim if result { @verdicts.get(join) == answer } else { identical(self, old self) }
   claim if result {
-    @verdicts.entry_list() == (old @verdicts).entry_list() + [MapEntry { key: join, value: answer }]
+    @verdicts.entry_list() == (old @verdicts).entry_list() + [Verdict { key: join, value: answer }]
   }
 
   claim every other: Join {
@@ -63,6 +64,29 @@ pub fn Review.decide(edit self, join: Join, answer: Answer) -> ignorable Bool {
   if answer == :join { @cells.join(join) }
   @verdicts[join] = answer
   true
+}
+
+// Gives these verdicts in order, and leaves out any whose question isn't open by its turn.
+pub fn Review.replay(piece_count: Size, body_count: Size, verdicts: [Verdict]) -> Review {
+  claim result.cells.roots.size == piece_count and result.cells.body_count == body_count
+  claim every kept in result.verdicts.entry_list() { verdicts.has(kept) }
+  claim if verdicts.all_distinct(it => it.key) and can_be_replayed(verdicts, body_count) {
+    result.verdicts.entry_list() == verdicts
+  }
+
+  var review = Review(piece_count, body_count)
+  for done, verdict in verdicts {
+    invariant review.cells.roots.size == piece_count and review.cells.body_count == body_count
+    invariant every kept in review.verdicts.entry_list() { verdicts.has(kept) }
+    invariant if verdicts.all_distinct(it => it.key)
+        and can_be_replayed(verdicts[..done], body_count) {
+      review.verdicts.entry_list() == verdicts[..done]
+    }
+
+    review.decide(verdict.key, verdict.value)
+  }
+
+  review
 }
 
 // Takes back one verdict, which needn't be the latest, and keeps all the others.
@@ -81,7 +105,7 @@ pub fn Review.undo(edit self, join: Join) {
   @verdicts.retain((other, _) => other != join)
 }
 
-proof fn replays_without(verdicts: [MapEntry<Join, Answer>], body_count: Int, unwanted: Join) {
+proof fn replays_without(verdicts: [Verdict], body_count: Int, unwanted: Join) {
   require can_be_replayed(verdicts, body_count)
 
   spec kept = verdicts.filter(it => it.key != unwanted)
