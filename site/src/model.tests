@@ -57,6 +57,26 @@ pub fn table(specimen: Specimen, joins: [Join]) -> List<Int> {
   )
 }
 
+// Why the page should say that a join can't be made.
+pub fn reason_against(specimen: Specimen, joins: [Join], join: Join) -> Text {
+  label = labels(specimen, joins)
+  used = joins.flat_map(made => [made.a.id, made.b.id])
+  if used.has(join.a.id) or used.has(join.b.id) { return "One of its ends is already joined" }
+  if label[join.a.piece] == label[join.b.piece] { return "It would make a loop" }
+  "It would link two cell bodies"
+}
+
+// What the list of ruled-out questions should call a join, such as "KC3 + piece 1057 of KC1".
+pub fn full_title(specimen: Specimen, joins: [Join], join: Join) -> Text {
+  label = labels(specimen, joins)
+  [join.a.piece, join.b.piece].sorted()
+    .map(piece => {
+      if piece < body_count { return copy neurons[piece].name }
+      if label[piece] < body_count { "piece {piece} of {neurons[label[piece]].name}" } else { "piece {piece}" }
+    })
+    .join(" + ")
+}
+
 // What the page should call a join, such as "KC1 + piece 1057".
 pub fn title(specimen: Specimen, joins: [Join], join: Join) -> Text {
   label = labels(specimen, joins)

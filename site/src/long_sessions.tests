@@ -1,0 +1,231 @@
+// Long mixes of verdicts, undos and reloads, with the page compared to the slow model at each step.
+import json
+import random { Rng }
+import test_tabs { BrowserTab, css, open_blank_tab, wait }
+import ./model
+import ./notebook { Entry, Notebook, SpecimenNumber }
+import ./rules/cells { Join }
+import ./rules/review { Answer }
+import ./tissue/specimen { Specimen, generate }
+
+with test_tabs
+
+data Given { join: Join, answer: Answer }
+
+// What the page should know, in plain lists.
+data Expected {
+  specimen: Specimen,
+  // The oldest is first.
+  verdicts: List<Given>,
+  queue: List<(Join, Int)> = [],
+  // The queue before the last verdict or undo, which a reload forgets.
+  queue_before: List<(Join, Int)> = [],
+  picked: Join? = none,
+}
+
+fn joins_among(verdicts: [Given]) -> List<Join> {
+  verdicts.filter(it => it.answer == :join).map(it => it.join)
+}
+
+fn Expected.joins(self) -> List<Join> { joins_among(@verdicts) }
+
+fn Expected.requeue(edit self) {
+  @queue_before = copy @queue
+  @queue = model.queue(@specimen, @joins(), dismissed: @verdicts.map(it => it.join))
+}
+
+fn Expected.question(self) -> (Join, Int) {
+  @queue.first_where(it => it.0 == @picked) else @queue[0]
+}
+
+// Those that were open a moment ago are first.
+fn Expected.ruled_out(self) -> List<Join> {
+  elsewhere = Set.of(@queue.map(it => it.0) + @verdicts.map(it => it.join))
+  were_open = Set.of(@queue_before.map(it => it.0))
+  @specimen.candidates.filter(it => not elsewhere.has(it)).sorted_by(it => not were_open.has(it))
+}
+
+table Pile  | label: Str  | list: Str    | row_height: F64 {
+  queue     | "Queue"     | "#queue"     | 36.0
+  ruled_out | "Ruled out" | "#ruled-out" | 50.0
+  verdicts  | "Verdicts"  | "#verdicts"  | 50.0
+}
+
+fn open_pile(tab: BrowserTab, pile: Pile) { tab.click(css(".piles span", text: pile.label)) }
+
+// Only the rows in sight are drawn, so this scrolls to the row before it gives its selector.
+fn row(tab: BrowserTab, pile: Pile, index: Int) -> Text {
+  // A list that's drawn whole doesn't number its rows.
+  place = index + 1
+  selector =
+    "{pile.list} li:is([aria-posinset='{place}'], :not([aria-posinset]):nth-of-type({place}))"
+  if tab.count(css(selector)) == 0 {
+    tab.scroll_by(css(".scroller"), 0.0, -1_000_000.0)
+    tab.scroll_by(css(".scroller"), 0.0, F64(index) * pile.row_height)
+    wait(50ms)
+  }
+
+  selector
+}
+
+// The first few rows of a list, its last, and one at random.
+fn rows_to_read(size: Int, edit rng: Rng) -> List<Int> {
+  if size == 0 { return [] }
+  [size - 1, rng.below(size)] + List.filled_by(min(size, 6), i => Int(i))
+}
+
+fn expect_figures(tab: BrowserTab, expected: Expected) {
+  (specimen, joins) = (expected.specimen, expected.joins())
+  shown =
+    tab.texts(css(".matrix tbody td")).map(it => if it == "" { 0 } else { it.to_int() else -1 })
+  expect shown == model.table(specimen, joins) and shown.sum() == specimen.synapses.size
+  expect tab.texts(css("#wired b")) == [model.wired(specimen, joins).with_commas()]
+  loose = model.labels(specimen, joins).count(label => label >= model.body_count)
+  expect tab.texts(css("#loose b")) == [loose.with_commas()]
+  expect tab.texts(css(".piles b"))
+    == [expected.queue.size, expected.ruled_out().size, expected.verdicts.size].map(
+      it => it.with_commas()
+    )
+
+  (join, gain) = expected.question()
+  (cell, piece) = model.title(specimen, joins, join).cut_text(" + ")
+  expect tab.texts(css("#question")) == ["Does {piece else ""} continue {cell}?"]
+  expect tab.texts(css("#stake b"))
+    == if gain == 0 { [] } else { [gain.with_noun("synapse", "synapses")] }
+}
+
+fn expect_queue(tab: BrowserTab, expected: Expected, edit rng: Rng) {
+  open_pile(tab, :queue)
+  for index in rows_to_read(expected.queue.size, edit rng) {
+    (join, gain) = expected.queue[index]
+    at = row(tab, :queue, index)
+    expect tab.texts(css("{at} .title, {at} .gain"))
+      == [model.title(expected.specimen, expected.joins(), join), "+{gain}"]
+  }
+}
+
+fn expect_ruled_out(tab: BrowserTab, expected: Expected, edit rng: Rng) {
+  (specimen, joins, ruled_out) = (expected.specimen, expected.joins(), expected.ruled_out())
+  open_pile(tab, :ruled_out)
+  for index in rows_to_read(ruled_out.size, edit rng) {
+    at = row(tab, :ruled_out, index)
+    expect tab.texts(css("{at} .title, {at} small")) == [
+      model.full_title(specimen, joins, ruled_out[index]),
+      model.reason_against(specimen, joins, ruled_out[index]),
+    ]
+  }
+}
+
+table outcome_of(answer: Answer) -> Str {
+  :join   => "Joined"
+  :reject => "Rejected"
+  :unsure => "Not sure"
+}
+
+fn expect_verdicts(tab: BrowserTab, expected: Expected, edit rng: Rng) {
+  open_pile(tab, :verdicts)
+  for age in rows_to_read(expected.verdicts.size, edit rng) {
+    index = expected.verdicts.size - 1 - age
+    Given { join, answer } = expected.verdicts[index]
+    at = row(tab, :verdicts, age)
+    expect tab.texts(css("{at} .title, {at} .outcome")) == [
+      model.title(expected.specimen, joins_among(expected.verdicts[..index]), join),
+      outcome_of(answer),
+    ]
+  }
+}
+
+type Step = answer(Answer) | pick_high | pick_anywhere | undo_last | undo_old | reload
+
+// A round has every kind of step, and gives more verdicts than it takes back.
+const round: List<Step> = [
+  :answer(:join), :answer(:join), :answer(:join), :answer(:join), :answer(:reject),
+  :answer(:unsure), :pick_high, :pick_anywhere, :undo_last, :undo_old, :undo_old, :reload,
+]
+
+table key_for(answer: Answer) -> Str {
+  :join   => "j"
+  :reject => "r"
+  :unsure => "n"
+}
+
+fn take_step(tab: BrowserTab, edit expected: Expected, step: Step, edit rng: Rng) {
+  match step {
+    :answer(answer) => {
+      tab.press(key_for(answer))
+      expected.verdicts.push(Given { join: expected.question().0, answer })
+      expected.picked = none
+      expected.requeue()
+    }
+    :pick_high | :pick_anywhere => {
+      index = rng.below(if step == :pick_high { 12 } else { expected.queue.size })
+      open_pile(tab, :queue)
+      tab.click(css("{row(tab, :queue, index)} button"))
+      expected.picked = expected.queue[index].0
+    }
+    :undo_last => {
+      tab.press("u")
+      last = expected.verdicts.pop() else return
+      expected.picked = last.join
+      expected.requeue()
+    }
+    :undo_old => {
+      if expected.verdicts.is_empty() { return }
+      age = rng.below(expected.verdicts.size)
+      open_pile(tab, :verdicts)
+      tab.click(css("{row(tab, :verdicts, age)} button"))
+      expected.picked = expected.verdicts.remove(expected.verdicts.size - 1 - age).join
+      expected.requeue()
+    }
+    :reload => {
+      tab.reload()
+      (expected.picked, expected.queue_before) = (none, [])
+    }
+  }
+}
+
+fn entries_for(verdicts: [Given]) -> List<Entry> {
+  verdicts.map(it => Entry { a: it.join.a.id, b: it.join.b.id, answer: it.answer })
+}
+
+fn proofread(number: SpecimenNumber, take earlier: List<Given>, rounds: Int) {
+  var expected = Expected { specimen: generate(number), verdicts: earlier }
+  expected.requeue()
+  var notebook = Notebook { open: number }, rng = random.new(number)
+  notebook.entries[number] = entries_for(expected.verdicts)
+
+  tab = open_blank_tab()
+  tab.set_reduced_motion(true)
+  tab.visit("/")
+  tab.store(:local, "notebook", json.encode(notebook), is_heard: false)
+  tab.reload()
+  for _ in 0..rounds {
+    for step in rng.sample(round, round.size) {
+      take_step(tab, edit expected, step, edit rng)
+      expect_figures(tab, expected)
+      expect_queue(tab, expected, edit rng)
+      expect_ruled_out(tab, expected, edit rng)
+      expect_verdicts(tab, expected, edit rng)
+      notebook.entries[number] = entries_for(expected.verdicts)
+      expect tab.stored(:local, "notebook") == json.encode(notebook)
+    }
+  }
+}
+
+test "a long session on the first specimen follows the model" {
+  set_time_limit(300s)
+  proofread(4, [], 6)
+}
+
+// By now many loose pieces are joined to each other, so an undo can set a whole branch loose.
+test "a long session on a half mended specimen follows the model" {
+  set_time_limit(300s)
+  specimen = generate(7)
+  dismissed = specimen.candidates[..80].map(join => Given {
+    join,
+    answer: if join.a.id % 2 == 0 { :reject } else { :unsure },
+  })
+
+  joined = specimen.candidates[80..1500].filter(join => specimen.is_true(join))
+  proofread(7, dismissed + joined.map(join => Given { join, answer: :join }), 3)
+}
