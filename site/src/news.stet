@@ -4,6 +4,8 @@ import ./rules/review { Answer }
 // How many synapses were wired or came loose, and how many other questions left or returned.
 pub data Effect { synapses: Int, questions: Int }
 
+pub const overtaken = "Another tab got there first, so that changed nothing."
+
 pub fn of_verdict(answer: Answer, cell: Str, piece: Str, effect: Effect) -> Text {
   match answer {
     :join => "Joined {piece} to {cell}: {effect.describe("wired", "ruled out")}."

@@ -69,6 +69,7 @@ pub fn choose(join: Join?) {
 pub fn decide(answer: Answer) {
   if @inspected is not none { return }
   join = copy (@current?.join else return)
+  if not catch_up(it => it.is_open(join)) { return }
   (cell, piece) = names_of(@review.cells, join)
   effect = amend(it => it.decide(join, answer))
   choose(none)
@@ -78,6 +79,7 @@ pub fn decide(answer: Answer) {
 // Takes back any verdict, and asks its question again.
 pub fn undo(join: Join) {
   answer = copy (@review.verdicts.get(join) else return)
+  if not catch_up(it => it.verdicts.get(join) == answer) { return }
   effect = amend(it => it.undo(join))
   choose(join)
   @latest_news = news.of_undoing(answer, @review.is_open(join), effect)
@@ -85,6 +87,16 @@ pub fn undo(join: Join) {
 
 pub fn undo_last() {
   if @review.verdicts.keys().last() is some(join) { undo(join) }
+}
+
+// A click can come before word of another tab's save, which saving would then write over. This
+// takes in any such save, and returns whether what was clicked still applies.
+fn catch_up(applies_to: fn(Review) -> Bool) -> Bool {
+  shown = copy @specimen_number
+  @notebook.read_again()
+  if @specimen_number == shown and applies_to(@review) { return true }
+  @latest_news = news.overtaken
+  false
 }
 
 // Changes the verdicts, saves them, and measures what that did.

@@ -61,6 +61,74 @@ test "two tabs build on each other's verdicts" {
   expect other.texts(css("#wired b")) == ["476"]
 }
 
+// A busy or frozen tab can get a key or a click before it gets word of what another tab saved.
+fn save_unheard(tab: BrowserTab, open: Int, entries: Str) {
+  tab.store(
+    :local,
+    "notebook",
+    "\{\"open\": {open}, \"entries\": [[4, [{entries}]]]}",
+    is_heard: false,
+  )
+}
+
+fn expect_verdicts(tab: BrowserTab, expected: List<Text>) {
+  for _ in 0..2 {
+    tab.click(css(".piles span", text: "Verdicts"))
+    expect tab.texts(css("#verdicts .title, #verdicts .outcome")) == expected
+    tab.reload()
+  }
+}
+
+const other_tabs_join = `{"a": 4442, "b": 4443, "answer": "join"}`
+
+test "a verdict doesn't write over one that its tab hadn't heard of" {
+  set_time_limit(120s)
+  tab = open_tab("/")
+  save_unheard(tab, 4, other_tabs_join)
+  tab.click("Join")
+  expect tab.has_text(css(".news"), "Joined piece 1057 to KC1")
+  expect_verdicts(tab, ["KC1 + piece 1057", "Joined", "KC3 + piece 1318", "Joined"])
+}
+
+test "an undo takes back the verdict that its tab showed, and not one it hadn't heard of" {
+  set_time_limit(120s)
+  tab = open_tab("/")
+  tab.click("Join")
+  save_unheard(tab, 4, `{"a": 3519, "b": 3520, "answer": "join"}, ` + other_tabs_join)
+  tab.click("Undo")
+  expect_verdicts(tab, ["KC3 + piece 1318", "Joined"])
+}
+
+test "an answer to a question that another tab has settled isn't given to the next one" {
+  set_time_limit(120s)
+  tab = open_tab("/")
+  save_unheard(tab, 4, `{"a": 3519, "b": 3520, "answer": "reject"}`)
+  tab.click("Join")
+  expect tab.texts(css(".news")) == ["Another tab got there first, so that changed nothing."]
+  expect_verdicts(tab, ["KC1 + piece 1057", "Rejected"])
+}
+
+test "an undo that another tab has made already takes back nothing more" {
+  set_time_limit(120s)
+  tab = open_tab("/")
+  tab.click("Join")
+  tab.click("Join")
+  save_unheard(tab, 4, `{"a": 3519, "b": 3520, "answer": "join"}`)
+  tab.click("Undo")
+  expect tab.texts(css(".news")) == ["Another tab got there first, so that changed nothing."]
+  expect_verdicts(tab, ["KC1 + piece 1057", "Joined"])
+}
+
+test "an answer isn't given to a specimen that another tab has just opened" {
+  set_time_limit(120s)
+  tab = open_tab("/")
+  save_unheard(tab, 7, other_tabs_join)
+  tab.click("Join")
+  expect tab.is_visible("Specimen 7") and verdict_count(tab) == "0"
+  open_specimen(tab, 7, 4)
+  expect_verdicts(tab, ["KC3 + piece 1318", "Joined"])
+}
+
 test "each specimen keeps its own verdicts" {
   set_time_limit(120s)
   tab = open_tab("/")
@@ -128,6 +196,19 @@ test "verdicts still work when nothing can be saved" {
   open_specimen(tab, 4, 7)
   open_specimen(tab, 7, 4)
   expect verdict_count(tab) == "2"
+}
+
+test "verdicts that couldn't be saved are saved with the next one that can be" {
+  set_time_limit(120s)
+  tab = open_tab("/")
+  tab.click("Join")
+  tab.set_storage_full(true)
+  for key in ["j", "r"] { tab.press(key) }
+  tab.set_storage_full(false)
+  tab.press("n")
+  tab.reload()
+  tab.click(css(".piles span", text: "Verdicts"))
+  expect tab.texts(css("#verdicts .outcome")) == ["Not sure", "Rejected", "Joined", "Joined"]
 }
 
 test "saved text that can't be read gives a fresh start" {
