@@ -2,6 +2,7 @@ import icons { Icon }
 import widgets/dialog
 import widgets/tooltips { Tooltips }
 import ./commands { Action, action_for }
+import ./notebook { Notebook }
 import ./session
 import ./viewer
 import ./views/bench { Bench }
@@ -10,6 +11,9 @@ import ./views/masthead { Masthead }
 import ./views/specimens { SpecimenDialog }
 import ./views/wiring { Wiring }
 import ./views/worklist { Worklist }
+
+// Starting over can't be undone, so nothing on the page does it without a yes.
+claim before Notebook.erase(_, _) { dialog.confirm returned true }
 
 type Dialog = help | specimens
 

@@ -72,7 +72,11 @@ pub fn full_title(specimen: Specimen, joins: [Join], join: Join) -> Text {
   [join.a.piece, join.b.piece].sorted()
     .map(piece => {
       if piece < body_count { return copy neurons[piece].name }
-      if label[piece] < body_count { "piece {piece} of {neurons[label[piece]].name}" } else { "piece {piece}" }
+      if label[piece] < body_count {
+        "piece {piece} of {neurons[label[piece]].name}"
+      } else {
+        "piece {piece}"
+      }
     })
     .join(" + ")
 }

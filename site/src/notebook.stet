@@ -15,6 +15,24 @@ pub Entry is Json
 pub data Notebook { open: SpecimenNumber = first_specimen, entries: Map<Int, List<Entry>> = Map() }
 pub Notebook is Json
 
+pub fn Notebook.keep(edit self, number: Int, entries: [Entry]) {
+  claim @entries.get(number) == entries and @open == old @open
+  claim every other: Int {
+    other == number or @entries.get(other) == (old @entries).get(other)
+  }
+
+  @entries[number] = entries.list()
+}
+
+pub fn Notebook.erase(edit self, number: Int) {
+  claim not @entries.has(number) and @open == old @open
+  claim every other: Int {
+    other == number or @entries.get(other) == (old @entries).get(other)
+  }
+
+  @entries.retain((other, _) => other != number)
+}
+
 pub fn entries_of(review: Review) -> List<Entry> {
   review.verdicts.map((join, answer) => Entry { a: join.a.id, b: join.b.id, answer })
 }

@@ -117,13 +117,13 @@ pub fn open(number: SpecimenNumber) {
 }
 
 pub fn start_over(number: SpecimenNumber) {
-  @notebook.change(it => it.entries.retain((other, _) => other != number))
+  @notebook.change(it => it.erase(number))
   load()
 }
 
 fn save() {
   (number, entries) = (@specimen_number, entries_of(@review))
-  @notebook.change(it => it.entries[number] = copy entries)
+  @notebook.change(it => it.keep(number, entries))
 }
 
 // This also runs when another tab saves, so that neither writes over the other's verdicts.
