@@ -1,5 +1,5 @@
 // The order of the questions. The join that would wire the most synapses is asked about first.
-import ./cells { Cells, Join, are_linked, is_possible, reaches_body }
+import ./cells { Cells, Join, are_linked, is_possible, reaches_body, share_an_end }
 import ./review { Review, awaits_verdict }
 import ./wiring { Synapse, is_wired }
 
@@ -111,6 +111,11 @@ pub fn rank(review: Review, candidates: [Join], synapses: [Synapse]) -> List<Que
 
 // The other questions that want one of this join's ends. At most one of them all can be right.
 pub fn rivals_of(join: Join, questions: [Question]) -> List<Join> {
+  claim every other: Join {
+    result.has(other)
+      == (other != join and share_an_end(join, other) and questions.any(it => it.join == other))
+  }
+
   ends = [join.a.id, join.b.id]
   questions.map(it => it.join).filter(it => it != join and (ends.has(it.a.id) or ends.has(it.b.id)))
 }

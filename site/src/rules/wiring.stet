@@ -49,3 +49,28 @@ pub fn count_wired(cells: Cells, synapses: [Synapse]) -> Int {
 
   synapses.count(synapse => cells.has_body(synapse.from) and cells.has_body(synapse.to))
 }
+
+// This is only here for the lemma below.
+fn joined(take cells: Cells, join: Join) -> Cells? {
+  if cells.obstacle(join) is not none { return none }
+  cells.join(join)
+  cells
+}
+
+// A join never takes a synapse from a connection between two cells. It only draws on loose pieces.
+pub proof fn joining_weakens_nothing(
+  before: Cells,
+  join: Join,
+  synapses: [Synapse],
+  from: Size,
+  to: Size,
+) {
+  require synapses.all(it => it.from < before.roots.size and it.to < before.roots.size)
+  require join.a.piece < before.roots.size and join.b.piece < before.roots.size
+  require from < before.body_count and to < before.body_count
+  claim if joined(before, join) returns some(after)
+      and tally(before, synapses) returns was
+      and tally(after, synapses) returns now {
+    now[from][to] >= was[from][to]
+  }
+}
