@@ -40,9 +40,13 @@ test "joining wires the synapses that it promised, and says what it ruled out" {
 }
 
 test "any other answer wires nothing, and moves on to the piece's rival" {
-  for answer in ["Reject", "Not sure"] {
+  for (answer, news) in [
+    ("Reject", "Kept piece 1057 apart from KC1."),
+    ("Not sure", "Set aside piece 1057 and KC1."),
+  ] {
     tab = open_tab("/", browser: answer)
     tab.click(answer)
+    expect tab.texts(css(".news")) == [news]
     expect tab.texts(css("#question")) == ["Does piece 1057 continue KC3?"]
     expect tab.texts(css("#wired")) == ["310 of 3,350 synapses wired"]
   }

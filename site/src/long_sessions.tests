@@ -6,6 +6,7 @@ import ./model
 import ./notebook { Entry, Notebook, SpecimenNumber }
 import ./rules/cells { Join }
 import ./rules/review { Answer }
+import ./tissue/anatomy { neurons }
 import ./tissue/specimen { Specimen, generate }
 
 with test_tabs
@@ -86,12 +87,41 @@ fn expect_figures(tab: BrowserTab, expected: Expected) {
     == [expected.queue.size, expected.ruled_out().size, expected.verdicts.size].map(
       it => it.with_commas()
     )
+}
 
-  (join, gain) = expected.question()
-  (cell, piece) = model.title(specimen, joins, join).cut_text(" + ")
+fn expect_question(tab: BrowserTab, expected: Expected) {
+  (specimen, joins, (join, gain)) = (expected.specimen, expected.joins(), expected.question())
+  title = model.title(specimen, joins, join)
+  (cell, piece) = title.cut_text(" + ")
   expect tab.texts(css("#question")) == ["Does {piece else ""} continue {cell}?"]
   expect tab.texts(css("#stake b"))
     == if gain == 0 { [] } else { [gain.with_noun("synapse", "synapses")] }
+
+  (a, b) = (specimen.ends[join.a.id], specimen.ends[join.b.id])
+  alike = min(a.radius, b.radius) / max(a.radius, b.radius) * 100.0
+  gap = specimen.nodes[a.node].position.distance_to(specimen.nodes[b.node].position)
+  expect tab.texts(css(".reading"))[1..]
+    == ["{alike.to_fixed(0)}% alike", "{gap.to_fixed(1)} µm gap"]
+
+  rivals = expected.queue
+    .filter(it => it.0 != join and [it.0.a, it.0.b].any(end => end == join.a or end == join.b))
+    .map(it => model.title(specimen, joins, it.0))
+  expect tab.texts(css(".rivals button"))
+    == rivals.map(it => if it == title { "By another end" } else { "{it}" })
+}
+
+fn expect_preview(tab: BrowserTab, expected: Expected) {
+  now = model.table(expected.specimen, expected.joins())
+  var changes = List<(Text, Int)>()
+  for i, count in model.table(expected.specimen, expected.joins() + [expected.question().0]) {
+    (from, to, added) = (i / 17, i % 17, count - now[i])
+    if max(from, to) == model.body_count or added == 0 { continue }
+    outcome = if now[i] == 0 { "new" } else { "to {count}" }
+    changes.push(("{neurons[from].name} → {neurons[to].name} +{added} {outcome}", added))
+  }
+
+  expect tab.texts(css(".changes li")) == changes.sorted_by(it => -it.1).map(it => it.0)
+  expect tab.count(css(".changing")) == changes.size and tab.count(css(".proposed")) == changes.size
 }
 
 fn expect_queue(tab: BrowserTab, expected: Expected, edit rng: Rng) {
@@ -203,6 +233,8 @@ fn proofread(number: SpecimenNumber, take earlier: List<Given>, rounds: Int) {
     for step in rng.sample(round, round.size) {
       take_step(tab, edit expected, step, edit rng)
       expect_figures(tab, expected)
+      expect_question(tab, expected)
+      expect_preview(tab, expected)
       expect_queue(tab, expected, edit rng)
       expect_ruled_out(tab, expected, edit rng)
       expect_verdicts(tab, expected, edit rng)
@@ -213,13 +245,13 @@ fn proofread(number: SpecimenNumber, take earlier: List<Given>, rounds: Int) {
 }
 
 test "a long session on the first specimen follows the model" {
-  set_time_limit(300s)
+  set_time_limit(10m)
   proofread(4, [], 6)
 }
 
 // By now many loose pieces are joined to each other, so an undo can set a whole branch loose.
 test "a long session on a half mended specimen follows the model" {
-  set_time_limit(300s)
+  set_time_limit(10m)
   specimen = generate(7)
   dismissed = specimen.candidates[..80].map(join => Given {
     join,

@@ -145,6 +145,14 @@ test "each specimen keeps its own verdicts" {
   expect verdict_count(tab) == "1"
 }
 
+test "another specimen opens at its top question, and not on the last one's connection" {
+  set_time_limit(120s)
+  tab = open_tab("/")
+  tab.click("ORN1 → PN2: 15 synapses")
+  open_specimen(tab, 4, 9999)
+  expect tab.texts(css("#question")) == ["Does piece 1252 continue KC2?"]
+}
+
 test "a specimen number that's blank or out of range can't be opened" {
   tab = open_tab("/")
   tab.click("Specimen 4")

@@ -44,6 +44,25 @@ test "the two ends are drawn in the question's colors, and half a turn swaps the
   expect color_near_end(tab, -1, -1) == :blue
 }
 
+fn colors_around_gap(tab: BrowserTab) -> List<Seen> {
+  List.filled_by(81, i => color_near_end(tab, F64(i % 9 - 4) / 2.0, F64(i / 9 - 4) / 2.0))
+}
+
+test "a question that's picked is drawn as it is when its turn comes" {
+  set_time_limit(120s)
+  tab = open_still()
+  tab.click(css("#queue .title", text: "KC3 + piece 1318"))
+  wait(50ms)
+  picked = colors_around_gap(tab)
+  expect picked.has(:blue) and picked.has(:orange)
+
+  tab.reload()
+  for _ in 0..3 { tab.press("n") }
+  wait(50ms)
+  expect tab.texts(css("#question")) == ["Does piece 1318 continue KC3?"]
+  expect colors_around_gap(tab) == picked
+}
+
 test "the arrow keys turn the picture too" {
   tab = open_still()
   for _ in 0..16 { tab.press_in(picture, "left") }
