@@ -24,6 +24,8 @@ Chromium. It needs no server, and Node 22.15 or later to build.
   "Check my work", there, compares them with the cells as they were grown.
 
 Verdicts are saved in the browser, for each of 9,999 specimens. All tabs show the same specimen.
+If another tab has just settled the question that you answer, its verdict stands, and the page
+says so.
 
 ## What the brief left open
 
@@ -38,27 +40,57 @@ Verdicts are saved in the browser, for each of 9,999 specimens. All tabs show th
 
 ## The rules, and how they're checked
 
-These are **proved**, for any pieces, candidates and verdicts, in site/src/rules:
+These are **proved**, for any pieces, candidates and verdicts. The files are in site/src.
 
 - **A joined cell is a tree with at most one cell body.** No join closes a loop among the pieces,
   no chain of joins links two bodies, and no end is joined twice. A join is refused only for one of
-  those reasons, and the reason that's given is true. (cells.stet)
+  those reasons, and the reason that's given is true. (rules/cells.stet)
 - **Joining or undoing never creates or loses a synapse.** The table always adds up to the number
   of synapses, and each entry counts just those from its row's cell to its column's. The wired total
-  is right too. (wiring.stet)
+  is right too, and no join weakens a connection between two cells. The list of connections has
+  each connected pair once, with the table's figure. (rules/wiring.stet, rules/connections.stet)
 - **Impossible candidates leave the queue, and return on undo.** The queue holds just those that
-  have no verdict and can be joined. Undoing a verdict, however old, keeps all the others, and
-  undoing the latest reopens exactly what it closed. (review.stet, queue.stet)
+  have no verdict and can be joined. Undoing a verdict, however old, keeps all the others in order
+  and closes no open question. Undoing a verdict that was just given reopens exactly what it closed.
+  (rules/review.stet, rules/queue.stet)
 - **The biggest change is first.** Each question's figure is the number of synapses that its join
-  would newly wire, and the queue runs from the largest down. (queue.stet)
+  would newly wire, and the queue runs from the largest down. Its rivals are just the other
+  questions that want one of its ends. (rules/queue.stet)
+- **Each candidate is in just one of Queue, Ruled out and Verdicts,** and is there once. Ruled out
+  holds just those that have no verdict and can't be joined, each with a true reason. Verdicts has
+  every verdict with its answer, the newest first. (history.stet)
+- **A reload gives back every verdict, with its answer and in its order,** and so the same cells,
+  whatever was undone before. The saved text reads back as it was written. Whatever is in it, each
+  verdict that's restored is on a candidate, and was saved with that answer. (notebook.stet)
+- **Saving or erasing one specimen's verdicts leaves the other specimens'.** The page only calls
+  `Notebook.erase` after a yes in a dialog. (notebook.stet, app.stet)
 
-The proofs are about calls that return, and treat a piece as one unit. The rest is **only tested**:
+Where the proofs stop:
 
-- That each piece is itself a tree, and that only the first sixteen have a body. Random joins and
-  undos are also checked on the fibers themselves, on generated specimens.
-- The evidence, the answer key, the order of ties, the preview of a join, and saving.
-- What the page shows. Page tests compare the table, the queue and the totals with a slow model of
-  the rules (site/src/model.tests), and read back the lists, the diagram and points of the picture.
+- They're about calls that return, and treat a piece as one unit. That each piece number is in
+  range is **checked at run time**.
+- The proofs of the three lists and of a reload suppose that no two candidates have the same ends.
+  A reload's also supposes that each verdict is on a candidate, and that the specimen is grown again
+  just as it was. Those are only tested.
+- Apart from the yes before erasing, they're about functions. That the page calls them with the
+  right values, saves after each change and draws their answers is only tested.
+
+The rest is **only tested**:
+
+- That each piece is itself a tree, that only the first sixteen have a body, and that candidates and
+  synapses name the pieces that they're on. Random joins and undos are also checked on the fibers
+  themselves, on generated specimens.
+- That saved verdicts keep their meaning. Digests pin the ends, candidates and synapses of five
+  specimens, and a page test opens a notebook as the first version wrote it.
+- The evidence, the answer key, the order of ties, what questions are called, and which join is
+  previewed.
+- Two tabs, full storage and damaged text. A tab takes in what another has saved before it gives or
+  undoes a verdict. A browser has no lock on its storage, so two saves within a few milliseconds of
+  each other could still lose one.
+- What the page shows. Two long sessions (long_sessions.tests) mix joins, rejections, picks, undos
+  of old verdicts and reloads. After each of their 108 steps, they compare the table, the totals,
+  the question, its preview, some rows of each list and the saved text with a slow model of the
+  rules (model.tests). Other page tests read back the diagram and points of the picture.
 
 ## The code
 
@@ -67,11 +99,12 @@ The proofs are about calls that return, and treat a piece as one unit. The rest 
 | rules/ | Cells, verdicts, the wiring table and the queue, with their claims |
 | tissue/ | Growing a specimen, breaking it, and choosing its candidates |
 | picture/ | The camera, the scenes and the canvas painter |
+| history.stet, notebook.stet | The Verdicts and Ruled out lists, and what's saved, with their claims |
 | session.stet, viewer.stet | The page's state |
 | views/ | The markup and its styles |
 
-Saved verdicts name ends by number, so a change to tissue/ changes what they mean. A test pins the
-first specimen's counts to catch that.
+Saved verdicts name ends by number, so a change to tissue/ changes what they mean. If the digests in
+tissue/specimen.tests stop matching, undo the change or convert what people have saved.
 
 The page uses Stet's look, icons, tabs, dialogs, tooltips, shortcuts, gestures and data table. It
 leaves these parts:
