@@ -65,15 +65,7 @@ pub proof fn stays_possible(joins: [Join], body_count: Int, unwanted: Join, join
   require is_possible(joins, body_count, join)
   claim is_possible(joins.filter(other => other != unwanted), body_count, join)
 
-  spec fewer = joins.filter(other => other != unwanted)
   fewer_joins_link_less(joins, unwanted, join.a.piece, join.b.piece)
-  prove every body in 0..body_count {
-    (if are_linked(fewer, join.a.piece, body) { are_linked(joins, join.a.piece, body) })
-      and (if are_linked(fewer, join.b.piece, body) { are_linked(joins, join.b.piece, body) })
-  } by {
-    fewer_joins_link_less(joins, unwanted, join.a.piece, body)
-    fewer_joins_link_less(joins, unwanted, join.b.piece, body)
-  }
 }
 
 // A cell is known by its root, which is the lowest number among its pieces. So a cell has a body

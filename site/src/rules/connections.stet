@@ -31,9 +31,6 @@ pub fn list_connections(now: [List<Int>], after: [List<Int>]) -> List<Connection
     invariant found.all(it => it.from < from) and found.all_distinct(it => (it.from, it.to))
 
     for to in 0..cell_count {
-      invariant found.all(it => it.from < from or (it.from == from and it.to < to))
-      invariant found.all_distinct(it => (it.from, it.to))
-
       count = now[from][to]
       if after[from][to] > 0 {
         found.push(Connection { from, to, count, added: after[from][to] - count })

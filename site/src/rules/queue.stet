@@ -99,7 +99,10 @@ pub fn rank(review: Review, candidates: [Join], synapses: [Synapse]) -> List<Que
 
   waiting = count_waiting(review.cells, synapses)
   var questions = List<Question>()
-  for join in candidates {
+  for done, join in candidates {
+    // The prover can find this by itself, but only by a long search.
+    invariant questions.size == candidates[..done].count(it => review.is_open(it))
+
     if review.is_open(join) {
       questions.push(Question { join, gain: gain_of(review.cells, synapses, waiting, join) })
     }

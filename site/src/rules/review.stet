@@ -76,7 +76,6 @@ pub fn Review.replay(piece_count: Size, body_count: Size, verdicts: [Verdict]) -
 
   var review = Review(piece_count, body_count)
   for done, verdict in verdicts {
-    invariant review.cells.roots.size == piece_count and review.cells.body_count == body_count
     invariant every kept in review.verdicts.entry_list() { verdicts.has(kept) }
     invariant if verdicts.all_distinct(it => it.key)
         and can_be_replayed(verdicts[..done], body_count) {
