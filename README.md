@@ -9,6 +9,7 @@ Chromium. It needs no server, and Node 22.15 or later to build.
 
     stet run --watch    # serves it at http://127.0.0.1:8080
     stet test           # most page tests need Chromium
+    stet test --scripts # also kills a real Chromium, and needs Python 3.10
     stet prove
     stet release        # writes the site to site/dist
 
@@ -23,9 +24,9 @@ Chromium. It needs no server, and Node 22.15 or later to build.
 - **Change your mind.** Undo (U) takes back the last verdict, and Verdicts takes back any one.
   "Check my work", there, compares them with the cells as they were grown.
 
-Verdicts are saved in the browser, for each of 9,999 specimens. All tabs show the same specimen.
-If another tab has just settled the question that you answer, its verdict stands, and the page
-says so.
+Verdicts are saved in the browser, for each of 9,999 specimens, and outlast a crash. All tabs show
+the same specimen. If another tab has just settled the question that you answer, its verdict stands,
+and the page says so.
 
 ## What the brief left open
 
@@ -84,6 +85,7 @@ The rest is **only tested**:
   specimens, and a page test opens a notebook as the first version wrote it.
 - The evidence, the answer key, the order of ties, what questions are called, and which join is
   previewed.
+- That verdicts outlast a browser that's killed (test/killed_browser.py).
 - Two tabs, full storage and damaged text. A tab takes in what another has saved before it gives or
   undoes a verdict. A browser has no lock on its storage, so two saves within a few milliseconds of
   each other could still lose one.

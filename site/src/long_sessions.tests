@@ -227,7 +227,7 @@ fn proofread(number: SpecimenNumber, take earlier: List<Given>, rounds: Int) {
   tab = open_blank_tab()
   tab.set_reduced_motion(true)
   tab.visit("/")
-  tab.store(:local, "notebook", json.encode(notebook), is_heard: false)
+  tab.store(:unsent, "notebook", json.encode(notebook), is_heard: false)
   tab.reload()
   for _ in 0..rounds {
     for step in rng.sample(round, round.size) {
@@ -239,7 +239,7 @@ fn proofread(number: SpecimenNumber, take earlier: List<Given>, rounds: Int) {
       expect_ruled_out(tab, expected, edit rng)
       expect_verdicts(tab, expected, edit rng)
       notebook.entries[number] = entries_for(expected.verdicts)
-      expect tab.stored(:local, "notebook") == json.encode(notebook)
+      expect tab.stored(:unsent, "notebook") == json.encode(notebook)
     }
   }
 }

@@ -1,14 +1,14 @@
 // Ways to open the page for a test.
 import json
-import test_tabs { BrowserTab, open_tab }
+import test_tabs { BrowserTab, TabStorageArea, open_tab }
 import ./notebook { Entry, Notebook }
 import ./rules/cells { Join }
 import ./rules/review { Answer }
 import ./tissue/specimen { first_specimen }
 
-pub fn open_with(saved: Str) -> BrowserTab {
+pub fn open_with(saved: Str, area: TabStorageArea = :unsent) -> BrowserTab {
   tab = open_tab("/")
-  tab.store(:local, "notebook", saved, is_heard: false)
+  tab.store(area, "notebook", saved, is_heard: false)
   tab.reload()
   tab
 }

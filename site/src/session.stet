@@ -13,7 +13,12 @@ import ./rules/wiring { count_wired, tally }
 import ./tissue/anatomy { neurons }
 import ./tissue/specimen { generate }
 
-live notebook = storage.slot("notebook", Notebook {}, on.outside_change: load())
+// The first version saved here. That's only read now, and stands in until the first save below.
+live first_notebook = storage.slot("notebook", Notebook {}, on.outside_change: load())
+
+// In any other area, a browser that's killed can lose the last minute's verdicts.
+live notebook =
+  storage.slot("notebook", @first_notebook.value, area: :unsent, on.outside_change: load())
 
 pub var specimen_number = @notebook.value.open
 pub var specimen = generate(@specimen_number)

@@ -24,7 +24,7 @@ test "verdicts outlast a reload, and can still be undone" {
   expect tab.is_disabled("Undo") and tab.texts(css("#wired b")) == ["310"]
 }
 
-// This is what a browser holds today. Each specimen's first verdict is on two twigs that pass.
+// Each specimen's first verdict is on two twigs that pass.
 const saved_by_first_version = """
   \{"open": 9999, "entries": [
     [4, [
@@ -38,7 +38,7 @@ const saved_by_first_version = """
 
 test "verdicts that the first version saved still mean what they did" {
   set_time_limit(120s)
-  tab = open_with(saved_by_first_version)
+  tab = open_with(saved_by_first_version, area: :local)
   tab.click(css(".piles span", text: "Verdicts"))
   expect tab.texts(css("#verdicts .title")) == ["KC2 + piece 1252", "KC3 + piece 813"]
   expect tab.texts(css("#verdicts .outcome")) == ["Not sure", "Joined"]
@@ -49,6 +49,31 @@ test "verdicts that the first version saved still mean what they did" {
     == ["KC1 + piece 1057", "KC3 + piece 1057", "MBO2 + piece 1318"]
   expect tab.texts(css("#verdicts .outcome")) == ["Joined", "Rejected", "Not sure"]
   expect tab.texts(css("#wired")) == ["{310 + 166} of 3,350 synapses wired"]
+}
+
+test "verdicts that the first version saved can be added to, and stay erased once they are" {
+  set_time_limit(120s)
+  tab = open_with(saved_by_first_version, area: :local)
+  tab.click("Reject")
+  tab.reload()
+  expect verdict_count(tab) == "3"
+  tab.click("Specimen 9999")
+  tab.click("Start over")
+  tab.click("Erase")
+  tab.reload()
+  expect verdict_count(tab) == "0"
+  open_specimen(tab, 9999, 4)
+  expect verdict_count(tab) == "3"
+}
+
+test "what a tab of the first version saves is taken in, until this version has saved" {
+  set_time_limit(120s)
+  tab = open_tab("/")
+  tab.store(:local, "notebook", saved_by_first_version)
+  expect tab.is_visible("Specimen 9999") and verdict_count(tab) == "2"
+  tab.click("Reject")
+  tab.reload()
+  expect verdict_count(tab) == "3"
 }
 
 test "two tabs build on each other's verdicts" {
@@ -64,7 +89,7 @@ test "two tabs build on each other's verdicts" {
 // A busy or frozen tab can get a key or a click before it gets word of what another tab saved.
 fn save_unheard(tab: BrowserTab, open: Int, entries: Str) {
   tab.store(
-    :local,
+    :unsent,
     "notebook",
     "\{\"open\": {open}, \"entries\": [[4, [{entries}]]]}",
     is_heard: false,
