@@ -220,6 +220,30 @@ test "starting over erases the specimen that it asked about, though another tab 
   expect verdict_count(other) == "0"
 }
 
+test "starting over spares the verdicts that another tab has given since it asked" {
+  set_time_limit(120s)
+  (one, other) = (open_tab("/"), open_tab("/"))
+  one.click("Join")
+  one.click("Specimen 4")
+  one.click("Start over")
+  other.click("Join")
+  expect one.is_visible("Erase your 1 verdict on specimen 4?")
+  one.click("Erase")
+  expect_verdicts(other, ["KC3 + piece 1318", "Joined"])
+}
+
+test "starting over spares a verdict that its tab hadn't heard of" {
+  set_time_limit(120s)
+  tab = open_tab("/")
+  tab.click("Join")
+  save_unheard(tab, 4, `{"a": 3519, "b": 3520, "answer": "join"}, ` + other_tabs_join)
+  tab.click("Specimen 4")
+  tab.click("Start over")
+  expect tab.is_visible("Erase your 1 verdict on specimen 4?")
+  tab.click("Erase")
+  expect_verdicts(tab, ["KC3 + piece 1318", "Joined"])
+}
+
 test "verdicts still work when nothing can be saved" {
   set_time_limit(120s)
   tab = open_tab("/")
