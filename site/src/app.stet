@@ -13,7 +13,7 @@ import ./views/wiring { Wiring }
 import ./views/worklist { Worklist }
 
 // Starting over can't be undone, so nothing on the page does it without a yes.
-claim before Notebook.erase(_, _) { dialog.confirm returned true }
+claim before Notebook.erase(_, _, _) { dialog.confirm returned true }
 
 type Dialog = help | specimens
 

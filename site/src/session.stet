@@ -4,7 +4,7 @@ import storage
 import ./history { find_ruled_out }
 import ./names { names_of }
 import ./news
-import ./notebook { Notebook, SpecimenNumber, entries_of, restore }
+import ./notebook { Entry, Notebook, SpecimenNumber, entries_of, restore }
 import ./rules/cells { Join }
 import ./rules/connections { CellPair, list_connections }
 import ./rules/queue { Question, rank, rivals_of }
@@ -121,8 +121,8 @@ pub fn open(number: SpecimenNumber) {
   load()
 }
 
-pub fn start_over(number: SpecimenNumber) {
-  @notebook.change(it => it.erase(number))
+pub fn start_over(number: SpecimenNumber, agreed: [Entry]) {
+  @notebook.change(it => it.erase(number, agreed))
   load()
 }
 
@@ -144,6 +144,6 @@ fn load() {
   @latest_news = ""
 }
 
-fn saved_review() -> Review {
-  restore(@specimen, @notebook.value.entries.get(@specimen_number) else [])
-}
+pub fn saved_entries() -> List<Entry> { @notebook.value.entries_for(@specimen_number).list() }
+
+fn saved_review() -> Review { restore(@specimen, saved_entries()) }

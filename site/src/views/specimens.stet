@@ -14,8 +14,9 @@ pub view SpecimenDialog(on.close) {
   action start_over() {
     skip if running
 
-    // Another tab may open a different specimen while this waits for an answer.
+    // Another tab may give verdicts, or open a different specimen, while this waits for an answer.
     asked_about = copy session.specimen_number
+    entries = session.saved_entries()
     verdicts = session.review.verdicts.size.with_noun("verdict", "verdicts")
     title = "Erase your {verdicts} on specimen {asked_about}?"
     if await dialog.confirm(
@@ -24,7 +25,7 @@ pub view SpecimenDialog(on.close) {
       accept: "Erase",
       is_destructive: true,
     ) {
-      session.start_over(asked_about)
+      session.start_over(asked_about, entries)
       await on.close()
     }
   }
