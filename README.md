@@ -63,7 +63,8 @@ These are **proved**, for any pieces, candidates and verdicts. The files are in 
 - **A reload gives back every verdict, with its answer and in its order,** and so the same cells,
   whatever was undone before. The saved text reads back as it was written. Whatever is in it, each
   verdict that's restored is on a candidate, and was saved with that answer. (notebook.stet)
-- **Saving or erasing one specimen's verdicts leaves the other specimens'.** The page only calls
+- **Saving or erasing one specimen's verdicts leaves the other specimens'.** Erasing takes just the
+  verdicts that were asked about, and none that another tab has given since. The page only calls
   `Notebook.erase` after a yes in a dialog. (notebook.stet, app.stet)
 
 Where the proofs stop:

@@ -23,6 +23,10 @@ pub fn of_undoing(answer: Answer, is_open_again: Bool, effect: Effect) -> Text {
   "Undid the verdict, but a later join rules that question out."
 }
 
+pub fn of_sparing(count: Int) -> Text {
+  "Erased those verdicts, but kept {count} that another tab has given since."
+}
+
 fn Effect.describe(self, synapse_fate: Str, question_fate: Str) -> Text {
   synapses = "{@synapses.with_noun("synapse", "synapses")} {synapse_fate}"
   if @questions == 0 { return synapses }

@@ -34,7 +34,8 @@ pub fn Notebook.erase(edit self, number: Int, agreed: [Entry]) {
     other == number or @entries.get(other) == (old @entries).get(other)
   }
 
-  @entries.retain((other, _) => other != number)
+  spared = @entries_for(number).filter(it => not agreed.has(it))
+  @keep(number, spared)
 }
 
 pub fn entries_of(review: Review) -> List<Entry> {

@@ -124,6 +124,8 @@ pub fn open(number: SpecimenNumber) {
 pub fn start_over(number: SpecimenNumber, agreed: [Entry]) {
   @notebook.change(it => it.erase(number, agreed))
   load()
+  spared = @notebook.value.entries_for(number).size
+  if spared > 0 { @latest_news = news.of_sparing(spared) }
 }
 
 fn save() {

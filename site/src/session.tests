@@ -229,6 +229,8 @@ test "starting over spares the verdicts that another tab has given since it aske
   other.click("Join")
   expect one.is_visible("Erase your 1 verdict on specimen 4?")
   one.click("Erase")
+  expect one.texts(css(".news"))
+    == ["Erased those verdicts, but kept 1 that another tab has given since."]
   expect_verdicts(other, ["KC3 + piece 1318", "Joined"])
 }
 
