@@ -270,6 +270,19 @@ test "verdicts that couldn't be saved are saved with the next one that can be" {
   expect tab.texts(css("#verdicts .outcome")) == ["Not sure", "Rejected", "Joined", "Joined"]
 }
 
+test "the page warns for as long as verdicts aren't being saved" {
+  set_time_limit(120s)
+  tab = open_tab("/")
+  tab.set_storage_full(true)
+  tab.press("j")
+  if tab.is_visible("Dismiss") { tab.click("Dismiss") }
+  tab.click("Join")
+  expect tab.count(role(:alert)) == 1 and tab.has_text(role(:alert), "saved")
+  tab.set_storage_full(false)
+  tab.click("Join")
+  expect tab.count(role(:alert)) == 0
+}
+
 test "saved text that can't be read gives a fresh start" {
   tab = open_with(`{"open": -1}`)
   expect tab.is_visible("Specimen 4") and verdict_count(tab) == "0"
