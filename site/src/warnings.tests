@@ -1,0 +1,46 @@
+// Whatever goes wrong with the browser's storage, the page mustn't look as if all were saved.
+import json
+import random
+import test_tabs { BrowserTab, css, open_tab, role }
+import ./notebook { Notebook }
+import ./tissue/specimen { first_specimen }
+
+with test_tabs
+
+fn saved_notebook(tab: BrowserTab) -> Notebook {
+  json.try_decode<Notebook>(tab.stored(:unsent, "notebook") else "\{}") else panic("it's damaged")
+}
+
+type Step = verdict | undo | fill_storage | free_storage | dismiss | other_tab_erases | reload
+
+const round: List<Step> = [:verdict, :verdict, :verdict, :dismiss] + Step.all
+
+fn take_step(tab: BrowserTab, step: Step) {
+  match step {
+    :verdict => tab.press("r")
+    :undo => tab.press("u")
+    :fill_storage => tab.set_storage_full(true)
+    :free_storage => tab.set_storage_full(false)
+    :dismiss => if tab.is_visible("Dismiss") { tab.click("Dismiss") }
+    :other_tab_erases => tab.store(:unsent, "notebook", json.encode(Notebook {}))
+    :reload => tab.reload()
+  }
+}
+
+test "the page shows as many verdicts as are saved, or else a warning" {
+  set_time_limit(5m)
+  tab = open_tab("/")
+  var rng = random.new(1), warnings = 0
+  for _ in 0..5 {
+    for step in rng.sample(round, round.size) {
+      take_step(tab, step)
+      saved = saved_notebook(tab).entries_for(first_specimen).size
+      if tab.texts(css(".piles b"))[2] != "{saved}" {
+        expect tab.count(role(:alert)) == 1
+        warnings += 1
+      }
+    }
+  }
+
+  expect warnings >= 5
+}
