@@ -26,7 +26,7 @@ Chromium. It needs no server, and Node 22.15 or later to build.
 
 Verdicts are saved in the browser, for each of 9,999 specimens, and outlast a crash. All tabs show
 the same specimen. If another tab has just settled the question that you answer, its verdict stands,
-and the page says so.
+and the page says so. While verdicts can't be saved, a warning stays above the answers.
 
 ## What the brief left open
 

@@ -1,10 +1,13 @@
-// The sentence that says what a verdict, or undoing one, has just done.
+// The sentences that say what a verdict or an undo has just done, and what's wrong with saving.
 import ./rules/review { Answer }
 
 // How many synapses were wired or came loose, and how many other questions left or returned.
 pub data Effect { synapses: Int, questions: Int }
 
 pub const overtaken = "Another tab got there first, so that changed nothing."
+
+pub const unsaved =
+  "Your latest changes aren’t saved, and will be lost when this tab closes. The browser’s storage may be full or turned off."
 
 pub fn of_verdict(answer: Answer, cell: Str, piece: Str, effect: Effect) -> Text {
   match answer {

@@ -17,8 +17,16 @@ import ./tissue/specimen { generate }
 live first_notebook = storage.slot("notebook", Notebook {}, on.outside_change: load())
 
 // In any other area, a browser that's killed can lose the last minute's verdicts.
-live notebook =
-  storage.slot("notebook", @first_notebook.value, area: :unsent, on.outside_change: load())
+live notebook = storage.slot(
+  "notebook",
+  @first_notebook.value,
+  area: :unsent,
+  shows_notice: false,
+  on.outside_change: load(),
+)
+
+// Stet's own notice would cover the answers, and doesn't come back once it's dismissed.
+pub live warning: Text? = if @notebook.has_failed { news.unsaved } else { none }
 
 pub var specimen_number = @notebook.value.open
 pub var specimen = generate(@specimen_number)

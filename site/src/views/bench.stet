@@ -21,6 +21,7 @@ pub view Bench(on.another_specimen) {
       }
     </Stage>
     <div class="decision">
+      if session.warning is some(warning) { <p class="alert danger" role="alert">{warning}</p> }
       if session.inspected is not none {
         <button class="primary" autofocus on.click={session.inspect(none)}>
           "Back to proofreading"
