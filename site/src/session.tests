@@ -1,4 +1,4 @@
-import test_tabs { BrowserTab, css, open_blank_tab, open_tab, role }
+import test_tabs { BrowserTab, TabStorageArea, css, open_blank_tab, open_tab, role }
 import ./pages { open_after, open_with }
 import ./rules/cells { End }
 import ./tissue/specimen { first_specimen }
@@ -286,6 +286,18 @@ test "the page warns for as long as verdicts aren't being saved" {
 test "saved text that can't be read gives a fresh start" {
   tab = open_with(`{"open": -1}`)
   expect tab.is_visible("Specimen 4") and verdict_count(tab) == "0"
+}
+
+test "saved text that can't be read is reported, and isn't thrown away" {
+  set_time_limit(120s)
+  damaged = saved_by_first_version.replace("unsure", "unsur")
+  for (area, kept_under) in [(TabStorageArea.local, "notebook"), (:unsent, "notebook.unread")] {
+    tab = open_with(damaged, area: area)
+    expect tab.count(role(:alert)) == 1 and tab.has_text(role(:alert), "can’t be read")
+    tab.click("Join")
+    expect tab.count(role(:alert)) == 0 and tab.stored(area, kept_under) == damaged
+    tab.close()
+  }
 }
 
 test "saved verdicts that are made up, repeated or against the rules are left out" {
