@@ -7,11 +7,22 @@ import ./tissue/specimen { first_specimen }
 
 with test_tabs
 
-fn saved_notebook(tab: BrowserTab) -> Notebook {
-  json.try_decode<Notebook>(tab.stored(:unsent, "notebook") else "\{}") else panic("it's damaged")
+fn saved_text(tab: BrowserTab) -> Text { tab.stored(:unsent, "notebook") else "\{}" }
+
+fn shows_what_is_saved(tab: BrowserTab) -> Bool {
+  saved = json.try_decode<Notebook>(saved_text(tab)) else return false
+  tab.texts(css(".piles b"))[2] == "{saved.entries_for(first_specimen).size}"
 }
 
-type Step = verdict | undo | fill_storage | free_storage | dismiss | other_tab_erases | reload
+type Step =
+  | verdict
+  | undo
+  | fill_storage
+  | free_storage
+  | dismiss
+  | other_tab_erases
+  | cut_short
+  | reload
 
 const round: List<Step> = [:verdict, :verdict, :verdict, :dismiss] + Step.all
 
@@ -23,6 +34,7 @@ fn take_step(tab: BrowserTab, step: Step) {
     :free_storage => tab.set_storage_full(false)
     :dismiss => if tab.is_visible("Dismiss") { tab.click("Dismiss") }
     :other_tab_erases => tab.store(:unsent, "notebook", json.encode(Notebook {}))
+    :cut_short => tab.store(:unsent, "notebook", saved_text(tab).first_bytes(20))
     :reload => tab.reload()
   }
 }
@@ -34,8 +46,7 @@ test "the page shows as many verdicts as are saved, or else a warning" {
   for _ in 0..5 {
     for step in rng.sample(round, round.size) {
       take_step(tab, step)
-      saved = saved_notebook(tab).entries_for(first_specimen).size
-      if tab.texts(css(".piles b"))[2] != "{saved}" {
+      if not shows_what_is_saved(tab) {
         expect tab.count(role(:alert)) == 1
         warnings += 1
       }
