@@ -26,7 +26,8 @@ Chromium. It needs no server, and Node 22.15 or later to build.
 
 Verdicts are saved in the browser, for each of 9,999 specimens, and outlast a crash. All tabs show
 the same specimen. If another tab has just settled the question that you answer, its verdict stands,
-and the page says so. While verdicts can't be saved, a warning stays above the answers.
+and the page says so. While verdicts can't be saved, a warning stays above the answers. Saved text
+that can't be read gets a warning too, until the next save sets it aside as "notebook.unread".
 
 ## What the brief left open
 

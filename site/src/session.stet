@@ -26,7 +26,13 @@ live notebook = storage.slot(
 )
 
 // Stet's own notice would cover the answers, and doesn't come back once it's dismissed.
-pub live warning: Text? = if @notebook.has_failed { news.unsaved } else { none }
+pub live warning: Text? = if @notebook.has_failed {
+  news.unsaved
+} else if @notebook.is_unreadable or (@notebook.found is none and @first_notebook.is_unreadable) {
+  news.unreadable
+} else {
+  none
+}
 
 pub var specimen_number = @notebook.value.open
 pub var specimen = generate(@specimen_number)
