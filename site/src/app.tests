@@ -84,6 +84,18 @@ test "keys give no verdicts behind a dialog" {
   expect tab.is_enabled("Undo")
 }
 
+test "the keyboard can find out all that hovering over a cell's name tells" {
+  tab = open_tab("/")
+  names = tab.texts(css(".matrix tbody abbr"))
+  tips = names.map(name => tab.attribute(css(".matrix tbody abbr", text: name), "data-tip"))
+  expect names.size == 16 and tips[9] == "Kenyon cell"
+  tab.press("?")
+  lines = tab.texts(css("dialog li"))
+  for i, name in names {
+    expect lines.any(line => line.contains(name) and line.ends_with(tips[i] else "no tip"))
+  }
+}
+
 test "a phone shows the picture and the answers at once, with nothing cut off" {
   tab = open_tab("/")
   tab.resize(375, 667)
