@@ -1,6 +1,7 @@
 import widgets/dialog
 import widgets/shortcuts
 import ../commands { commands }
+import ../tissue/anatomy { Kind, neurons }
 
 pub view HelpDialog(on.close) {
   <dialog.Dialog class="help" aria-label="Help" on.close={on.close()}>
@@ -32,6 +33,13 @@ pub view HelpDialog(on.close) {
         <shortcuts.Sheet commands={commands}/>
       </div>
     </div>
+    <h3>"The cells"</h3>
+    <ul class="kinds">
+      for kind in Kind.all {
+        names = neurons.filter(it => it.kind == kind).map(it => it.name).join(", ")
+        <li><b>{names}</b> " {kind.label}"</li>
+      }
+    </ul>
     <footer><button class="primary" on.click={on.close()}>"Got it"</button></footer>
   </dialog.Dialog>
 }
