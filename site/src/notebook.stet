@@ -28,7 +28,8 @@ pub fn Notebook.entries_for(self, number: Int) -> [Entry] { @entries.get(number)
 
 // `agreed` has the verdicts that the researcher was asked about. Another tab may have added more.
 pub fn Notebook.erase(edit self, number: Int, agreed: [Entry]) {
-  claim @entries_for(number) == (old self).entries_for(number).filter(it => not agreed.has(it))
+  claim @entries.get(number)
+    == ((old @entries).get(number) else []).filter(it => not agreed.has(it))
   claim @open == old @open
   claim every other: Int {
     other == number or @entries.get(other) == (old @entries).get(other)

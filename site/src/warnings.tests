@@ -32,6 +32,7 @@ fn take_step(tab: BrowserTab, step: Step) {
     :undo => tab.press("u")
     :fill_storage => tab.set_storage_full(true)
     :free_storage => tab.set_storage_full(false)
+    // The warning has no such button, but Stet's own notice does.
     :dismiss => if tab.is_visible("Dismiss") { tab.click("Dismiss") }
     :other_tab_erases => tab.store(:unsent, "notebook", json.encode(Notebook {}))
     :cut_short => tab.store(:unsent, "notebook", saved_text(tab).first_bytes(20))

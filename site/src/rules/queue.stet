@@ -112,7 +112,7 @@ pub fn rank(review: Review, candidates: [Join], synapses: [Synapse]) -> List<Que
   questions
 }
 
-// The other questions that want one of this join's ends. At most one of them all can be right.
+// The other questions that want one of this join's ends. Joining it rules them all out.
 pub fn rivals_of(join: Join, questions: [Question]) -> List<Join> {
   claim every other: Join {
     result.has(other)
