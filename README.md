@@ -7,11 +7,11 @@ at a time. It asks first about the join that would most change the wiring diagra
 It's written in Stet, whose web pages are experimental. It has only been tried in
 Chromium. It needs no server, and Node 22.15 or later to build.
 
-    stet run --watch    # serves it at http://127.0.0.1:8080
-    stet test           # most page tests need Chromium
-    stet test --scripts # also kills a real Chromium, and needs Python 3.10
+    stet run --watch     # serves it at http://127.0.0.1:8080
+    stet test            # most page tests need Chromium
+    stet test --scripts  # also tries a crash, and needs Python 3.10 or later
     stet prove
-    stet release        # writes the site to site/dist
+    stet release         # writes the site to site/dist
 
 ## Using it
 
@@ -40,6 +40,20 @@ that can't be read gets a warning too, until the next save sets it aside as "not
 - The candidates are every true break and some look-alikes, so a specimen can be mended completely.
   A few look-alikes fit as well as the truth. The tissue is made up, and is no model of a real fly.
 
+## Questions for the owner
+
+- **Should two tabs be able to save at the same instant?** A browser has no lock on its storage, so
+  one of two verdicts given within about 5 ms can be lost, with no warning. None was at 50 ms. A
+  record for each verdict would close that gap, but needs a rule for joins that conflict.
+- **Should there be a way to export verdicts?** The browser has the only copy, with room for about
+  140,000. What the first version saved is left in place, and counts toward that. If a save fails
+  and another tab then saves, the first tab can't save again until a reload, which loses what it
+  had warned about.
+- **Should a tab keep its place when another tab saves?** Now it leaves a picked question or a
+  connection, and goes to the top of the queue.
+- **Should a triple click answer once?** Only the second click is ignored, so it answers two
+  questions. Ignoring the rest would stall someone who clicks twice a second on purpose.
+
 ## The rules, and how they're checked
 
 These are **proved**, for any pieces, candidates and verdicts. The files are in site/src.
@@ -61,9 +75,9 @@ These are **proved**, for any pieces, candidates and verdicts. The files are in 
 - **Each candidate is in just one of Queue, Ruled out and Verdicts,** and is there once. Ruled out
   holds just those that have no verdict and can't be joined, each with a true reason. Verdicts has
   every verdict with its answer, the newest first. (history.stet)
-- **A reload gives back every verdict, with its answer and in its order,** and so the same cells,
-  whatever was undone before. The saved text reads back as it was written. Whatever is in it, each
-  verdict that's restored is on a candidate, and was saved with that answer. (notebook.stet)
+- **A reload gives back every saved verdict, with its answer and in its order,** and so the same
+  cells, whatever was undone before. The saved text reads back as it was written. Whatever is in it,
+  each verdict that's restored is on a candidate, and was saved with that answer. (notebook.stet)
 - **Saving or erasing one specimen's verdicts leaves the other specimens'.** Erasing takes just the
   verdicts that were asked about, and none that another tab has given since. The page only calls
   `Notebook.erase` after a yes in a dialog. (notebook.stet, app.stet)
@@ -76,7 +90,8 @@ Where the proofs stop:
   A reload's also supposes that each verdict is on a candidate, and that the specimen is grown again
   just as it was. Those are only tested.
 - Apart from the yes before erasing, they're about functions. That the page calls them with the
-  right values, saves after each change and draws their answers is only tested.
+  right values, saves after each change, drops verdicts in no other way and draws their answers is
+  only tested.
 
 The rest is **only tested**:
 
@@ -88,9 +103,10 @@ The rest is **only tested**:
 - The evidence, the answer key, the order of ties, what questions are called, and which join is
   previewed.
 - That verdicts outlast a browser that's killed (test/killed_browser.py).
-- Two tabs, full storage and damaged text. A tab takes in what another has saved before it gives or
-  undoes a verdict. A browser has no lock on its storage, so two saves within a few milliseconds of
-  each other could still lose one.
+- Two tabs. Unless its own last save failed, a tab takes in what another has saved before it gives
+  or undoes a verdict.
+- Full storage and damaged text. Through a mix of both, the page shows as many verdicts as are
+  saved, or else a warning (warnings.tests).
 - What the page shows. Two long sessions (long_sessions.tests) mix joins, rejections, picks, undos
   of old verdicts and reloads. After each of their 108 steps, they compare the table, the totals,
   the question, its preview, some rows of each list and the saved text with a slow model of the
