@@ -2,7 +2,8 @@
 
 A proofreading queue for a fruit fly's broken nerve cell tracings. The page grows sixteen cells of a
 cartoon olfactory circuit, breaks them into over 2,000 pieces, and asks about one pair of loose ends
-at a time. It asks first about the join that would most change the wiring diagram.
+at a time. It looks up to three joins ahead, and asks first about the one that leads to the most
+wiring for each verdict.
 
 It's written in Stet, whose web pages are experimental. It has only been tried in
 Chromium. It needs no server, and Node 22.15 or later to build.
@@ -16,9 +17,10 @@ Chromium. It needs no server, and Node 22.15 or later to build.
 ## Using it
 
 - **Look.** Drag the picture to turn it, and scroll or pinch to zoom. Ends, Piece and Brain (keys 1,
-  2 and 3) choose how much it shows. Purple fibers are rivals for the same ends.
+  2 and 3) choose how much it shows. Purple fibers are rivals for the same ends, and green ones are
+  further along the question's route.
 - **Judge.** Weigh the direction, thickness and distance, and then Join (J), Reject (R) or say Not
-  sure (N). You can also pick any question in the queue, or one of its rivals.
+  sure (N). You can also pick any question in the queue, one of its rivals, or one that it leads to.
 - **Watch the wiring.** The table and the diagram mark in orange what the join would change. Click a
   number to see that connection in 3D. List has the same figures to sort, search or download.
 - **Change your mind.** Undo (U) takes back the last verdict, and Verdicts takes back any one.
@@ -29,30 +31,50 @@ the same specimen. If another tab has just settled the question that you answer,
 and the page says so. While verdicts can't be saved, a warning stays above the answers. Saved text
 that can't be read gets a warning too, until the next save sets it aside as "notebook.unread".
 
+## The order of the queue
+
+- A synapse is *wired* once the pieces on both its sides lead to a cell body.
+- A *route* is one, two or three questions from the queue. The first joins a cell that has a body to
+  a loose cell, and each later one joins the loose cell just reached to a further one. No end or
+  loose cell is used twice.
+- A route's *total* is the synapses that joining all of it would newly wire, including those between
+  its own pieces. Its *rate* is the total divided by its number of questions, and is compared exactly.
+- A question's *best route* is the one with the highest rate that starts with it. Of equals it's the
+  shortest, and then the shuffled order of the second question decides, and then of the third. A
+  question between two loose cells starts no route, and has rate 0.
+- The queue runs from the highest rate down. Of equals, the question whose own join wires more is
+  first, and then the shuffled order decides. How likely a join looks plays no part.
+- A row reads "+166", or "+231 in 2" if its best route is longer than one question. Its bar follows
+  the rate, and ▲ and ▼ give the last change in the rate, rounded up.
+- An answer, the orange preview and the news are about the one question, and not its route.
+
+Three things must always hold:
+
+1. A route's questions can be joined one after another, and that wires exactly the total shown.
+2. No route has a higher rate than the one shown for its first question, and no question stands
+   above one with a higher rate.
+3. The order and the routes depend only on the specimen and the verdicts that stand, whatever was
+   undone or reloaded.
+
 ## What the brief left open
 
-- A synapse is *wired* once the pieces on both its sides lead to a cell body. A question's rank is
-  the number of synapses that its join would wire at once, so joining two loose pieces counts as 0.
-  Ties are in a shuffled order. How likely a join looks plays no part, so the order gives no hints.
 - Synapses that aren't wired are in the table's "loose" row and column.
 - A loose end takes part in one join at most.
 - "Not sure" takes a question out of the queue until that verdict is undone.
 - The candidates are every true break and some look-alikes, so a specimen can be mended completely.
   A few look-alikes fit as well as the truth. The tissue is made up, and is no model of a real fly.
 
-## Questions for the owner
+## Limits
 
-- **Should two tabs be able to save at the same instant?** A browser has no lock on its storage, so
-  one of two verdicts given within about 5 ms can be lost, with no warning. None was at 50 ms. A
-  record for each verdict would close that gap, but needs a rule for joins that conflict.
-- **Should there be a way to export verdicts?** The browser has the only copy, with room for about
-  140,000. What the first version saved is left in place, and counts toward that. If a save fails
-  and another tab then saves, the first tab can't save again until a reload, which loses what it
-  had warned about.
-- **Should a tab keep its place when another tab saves?** Now it leaves a picked question or a
-  connection, and goes to the top of the queue.
-- **Should a triple click answer once?** Only the second click is ignored, so it answers two
-  questions. Ignoring the rest would stall someone who clicks twice a second on purpose.
+- **Two tabs can't safely save at the same instant.** A browser has no lock on its storage, so one
+  of two verdicts given within about 5 ms can be lost, with no warning. None was at 50 ms.
+- **Verdicts can't be exported.** The browser has the only copy, with room for about 140,000. What
+  the first version saved is left in place, and counts toward that. If a save fails and another tab
+  then saves, the first tab can't save again until a reload, which loses what it had warned about.
+- **A tab loses its place when another tab saves.** It leaves a picked question or a connection, and
+  goes to the top of the queue.
+- **A triple click answers two questions.** Only the second click is ignored, since ignoring the
+  rest would stall someone who clicks twice a second on purpose.
 
 ## The rules, and how they're checked
 
