@@ -66,14 +66,14 @@ pub fn reason_against(specimen: Specimen, joins: [Join], join: Join) -> Text {
   "It would link two cell bodies"
 }
 
-// What the list of ruled-out questions should call a join, such as "KC3 + piece 1057 of KC1".
+// What the list of ruled-out questions should call a join, such as "KC3 + KC1 (piece 1057)".
 pub fn full_title(specimen: Specimen, joins: [Join], join: Join) -> Text {
   label = labels(specimen, joins)
   [join.a.piece, join.b.piece].sorted()
     .map(piece => {
       if piece < body_count { return copy neurons[piece].name }
       if label[piece] < body_count {
-        "piece {piece} of {neurons[label[piece]].name}"
+        "{neurons[label[piece]].name} (piece {piece})"
       } else {
         "piece {piece}"
       }

@@ -27,12 +27,12 @@ pub fn title_of(cells: Cells, join: Join) -> Text {
   "{cell} + {piece}"
 }
 
-// This names the two pieces by their own numbers too, as in "KC3 + piece 412 of KC1".
+// This names the two pieces by their own numbers too, as in "KC3 + KC1 (piece 412)".
 pub fn full_title_of(cells: Cells, join: Join) -> Text {
   [join.a.piece, join.b.piece].sorted().map(piece => full_name_of(cells, piece)).join(" + ")
 }
 
 fn full_name_of(cells: Cells, piece: Size) -> Text {
   if piece < cells.body_count { return name_of(cells, piece) }
-  if cells.has_body(piece) { "piece {piece} of {name_of(cells, piece)}" } else { "piece {piece}" }
+  if cells.has_body(piece) { "{name_of(cells, piece)} (piece {piece})" } else { "piece {piece}" }
 }

@@ -71,7 +71,7 @@ test "questions that a join makes impossible leave the queue, and return when it
   expect not tab.texts(css("#queue .title")).has("KC3 + piece 1057")
   expect pile_sizes(tab) == ["5,372", "3", "1"]
   open_pile(tab, "Ruled out")
-  expect tab.texts(css("#ruled-out .title")).has("KC3 + piece 1057 of KC1")
+  expect tab.texts(css("#ruled-out .title")).has("KC3 + KC1 (piece 1057)")
   expect tab.texts(css("#ruled-out small")).sorted() == [
     "It would link two cell bodies",
     "One of its ends is already joined",
@@ -85,6 +85,15 @@ test "questions that a join makes impossible leave the queue, and return when it
   open_pile(tab, "Queue")
   expect tab.texts(css("#queue .title"))[..10] == at_first
   expect tab.texts(css(".moved"))[..2] == ["back", "back"]
+}
+
+test "a ruled out title names a joined piece by its cell, and then by its number" {
+  tab = open_tab("/")
+  tab.click(css("#queue .title", text: "KC2 + piece 1183"))
+  tab.click("Join")
+  open_pile(tab, "Ruled out")
+  titles = tab.texts(css("#ruled-out .title"))
+  expect titles.has("KC2 (piece 1183) + piece 1553") and titles.has("KC3 + KC2 (piece 1183)")
 }
 
 test "an early verdict can be undone without the later ones" {
