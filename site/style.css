@@ -37,7 +37,8 @@
   min-height: 36rem;
 }
 
-.bench { grid-area: bench; display: grid; grid-template: minmax(0, 1fr) auto / minmax(0, 1fr); }
+/* More rows of choices take their room from the picture, so that the answers stay where they are. */
+.bench { grid-area: bench; display: grid; grid-template: minmax(14rem, 1fr) auto / minmax(0, 1fr); }
 .decision { display: grid; grid-template-columns: minmax(0, 1fr); gap: 0.55rem; padding: 0.8rem 1.1rem 0.5rem; border-top: 1px solid var(--border); }
 .decision .alert { margin: 0; padding-block: 0.4rem; font-size: 0.85rem; }
 .news { margin: 0; min-height: 1.5em; font-size: 0.85rem; text-align: center; color: var(--muted-foreground); }
@@ -47,25 +48,26 @@
   .desk {
     grid-template:
       "masthead masthead" auto
-      "bench    bench" max(30rem, 74svh)
+      "bench    bench" auto
       "work     wiring" auto
       / minmax(16rem, 2fr) 3fr;
     height: auto;
   }
 
-  .bench { border-bottom: 1px solid var(--border); }
+  .bench { min-height: max(30rem, 74svh); border-bottom: 1px solid var(--border); }
 }
 
 @media (max-width: 44rem) {
   .desk {
     grid-template:
       "masthead" auto
-      "bench" max(30rem, 100svh - 8.5rem)
+      "bench" auto
       "wiring" auto
       "work" 36rem
       / minmax(0, 1fr);
   }
 
+  .bench { min-height: max(30rem, 100svh - 6rem); }
   .decision { padding-inline: 0.75rem; }
   .news { min-height: 3em; }
 }

@@ -1,5 +1,6 @@
-import test_tabs { css, open_tab, role }
+import test_tabs { BrowserTab, css, open_tab, role }
 import ./model
+import ./pages { open_at }
 import ./tissue/specimen { first_specimen, generate }
 
 with test_tabs
@@ -106,6 +107,33 @@ test "a phone shows the picture and the answers at once, with nothing cut off" {
 
   tab.click(css("#queue .title", text: "KC3 + piece 1318"))
   expect tab.bounding_box(css("#question")).y >= 0.0
+}
+
+fn expect_whole(tab: BrowserTab, buttons: Str) {
+  bench = tab.bounding_box(css("#bench"))
+  for i, box in tab.bounding_boxes(css(buttons)) {
+    expect bench.x <= box.x and box.x + box.width <= bench.x + bench.width
+    expect not tab.overflows_horizontally(css("{buttons}:nth-of-type({i + 1})"))
+  }
+}
+
+test "six rivals can each be read whole, and don't move the answers" {
+  set_time_limit(120s)
+  crowded =
+    generate(first_specimen).candidates.first_where(it => (it.a.id, it.b.id) == (1765, 7419))
+  tab = open_at(crowded else panic("it's gone"))
+  expect tab.count(css(".rivals button")) == 6
+  for (width, height) in [(1130, 700), (800, 1100), (320, 568), (375, 667)] {
+    tab.resize(width, height)
+    expect_whole(tab, ".rivals button")
+    expect not tab.overflows_horizontally(css("html"))
+    expect tab.bounding_box(css("#picture")).height >= 200.0
+  }
+
+  answers_at = tab.bounding_box(css(".answers")).y - tab.bounding_box(css("#bench")).y
+  tab.click("Reject")
+  expect tab.count(css(".rivals button")) == 2
+  expect tab.bounding_box(css(".answers")).y - tab.bounding_box(css("#bench")).y == answers_at
 }
 
 test "random clicking and typing breaks nothing" {

@@ -13,6 +13,13 @@ pub fn open_with(saved: Str, area: TabStorageArea = :unsent) -> BrowserTab {
   tab
 }
 
+// Opens the first specimen at this question, by undoing a verdict on it.
+pub fn open_at(join: Join) -> BrowserTab {
+  tab = open_after([join], :reject)
+  tab.click("Undo")
+  tab
+}
+
 // Opens the first specimen as if each of these questions had been given this answer.
 pub fn open_after(joins: [Join], answer: Answer) -> BrowserTab {
   var notebook = Notebook {}

@@ -16,9 +16,9 @@ hgroup b { color: var(--synapse); }
 .meter { grid-column: 1 / -1; height: 5px; border-radius: 3px; background: var(--border); }
 .meter i { display: block; height: 100%; border-radius: 3px; background: var(--tone); transition: width 0.4s; }
 
-.rivals { display: flex; align-items: center; gap: 0.4rem; height: 1.9rem; white-space: nowrap; }
+.rivals { display: flex; flex-wrap: wrap; align-items: center; gap: 0.25rem 0.4rem; min-height: 1.9rem; }
 .rivals span { font-size: 0.8rem; color: var(--muted-foreground); }
-.rivals button { display: block; flex: 0 1 auto; min-width: 0; overflow: hidden; text-overflow: ellipsis; white-space: nowrap; font-size: 0.8rem; color: hsl(250 70% 84%); background: hsl(250 24% 24%); }
+.rivals button { white-space: nowrap; font-size: 0.8rem; color: hsl(250 70% 84%); background: hsl(250 24% 24%); }
 .rivals button:hover { background: hsl(250 24% 32%); }
 
 .answers { display: grid; grid-template-columns: 1fr auto 1fr; gap: 0.6rem; }
@@ -33,4 +33,5 @@ hgroup b { color: var(--synapse); }
   h2 { font-size: 1.1rem; }
   .gauges { gap: 0.75rem; }
   .reading { font-size: 0.95rem; }
+  .rivals button { padding-inline: 0.4rem; }
 }
