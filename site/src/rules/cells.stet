@@ -36,6 +36,12 @@ pub spec fn share_an_end(x: Join, y: Join) -> Bool {
   x.a.id == y.a.id or x.a.id == y.b.id or x.b.id == y.a.id or x.b.id == y.b.id
 }
 
+pub fn Join.shares_an_end(self, other: Join) -> Bool {
+  claim result == share_an_end(self, other)
+
+  @a.id == other.a.id or @a.id == other.b.id or @b.id == other.a.id or @b.id == other.b.id
+}
+
 // The rules for a join, in terms of the joins that have been made.
 pub spec fn is_possible(joins: [Join], body_count: Int, join: Join) -> Bool {
   (every made in joins { not share_an_end(made, join) })
