@@ -7,7 +7,7 @@ with test_tabs
 
 test "the first question is the one that would wire the most" {
   specimen = generate(first_specimen)
-  (_, gain) = model.queue(specimen, [])[0]
+  gain = model.queue(specimen, [])[0].gain
   tab = open_tab("/")
   expect tab.texts(css("#stake")) == ["Joining them would wire {gain} synapses."]
   expect tab.texts(css("#wired")) == ["{model.wired(specimen, [])} of 3,350 synapses wired"]
@@ -30,7 +30,7 @@ test "the evidence is that of the two ends in the question" {
 
 test "joining wires the synapses that it promised, and says what it ruled out" {
   specimen = generate(first_specimen)
-  (join, _) = model.queue(specimen, [])[0]
+  join = model.queue(specimen, [])[0].join
   expect model.possible(specimen, [join]).size == specimen.candidates.size - 1 - 3
   tab = open_tab("/")
   tab.click("Join")

@@ -2,7 +2,7 @@
 import json
 import random { Rng }
 import test_tabs { BrowserTab, css, open_blank_tab, wait }
-import ./model
+import ./model { Row }
 import ./notebook { Entry, Notebook, SpecimenNumber }
 import ./rules/cells { Join }
 import ./rules/review { Answer }
@@ -18,9 +18,9 @@ data Expected {
   specimen: Specimen,
   // The oldest is first.
   verdicts: List<Given>,
-  queue: List<(Join, Int)> = [],
+  queue: List<Row> = [],
   // The queue before the last verdict or undo, which a reload forgets.
-  queue_before: List<(Join, Int)> = [],
+  queue_before: List<Row> = [],
   picked: Join? = none,
 }
 
@@ -35,14 +35,12 @@ fn Expected.requeue(edit self) {
   @queue = model.queue(@specimen, @joins(), dismissed: @verdicts.map(it => it.join))
 }
 
-fn Expected.question(self) -> (Join, Int) {
-  @queue.first_where(it => it.0 == @picked) else @queue[0]
-}
+fn Expected.question(self) -> Row { @queue.first_where(it => it.join == @picked) else @queue[0] }
 
 // Those that were open a moment ago are first.
 fn Expected.ruled_out(self) -> List<Join> {
-  elsewhere = Set.of(@queue.map(it => it.0) + @verdicts.map(it => it.join))
-  were_open = Set.of(@queue_before.map(it => it.0))
+  elsewhere = Set.of(@queue.map(it => it.join) + @verdicts.map(it => it.join))
+  were_open = Set.of(@queue_before.map(it => it.join))
   @specimen.candidates.filter(it => not elsewhere.has(it)).sorted_by(it => not were_open.has(it))
 }
 
@@ -90,7 +88,8 @@ fn expect_figures(tab: BrowserTab, expected: Expected) {
 }
 
 fn expect_question(tab: BrowserTab, expected: Expected) {
-  (specimen, joins, (join, gain)) = (expected.specimen, expected.joins(), expected.question())
+  (specimen, joins) = (expected.specimen, expected.joins())
+  Row { join, gain, .. } = expected.question()
   title = model.title(specimen, joins, join)
   (cell, piece) = title.cut_text(" + ")
   expect tab.texts(css("#question")) == ["Does {piece else ""} continue {cell}?"]
@@ -104,8 +103,10 @@ fn expect_question(tab: BrowserTab, expected: Expected) {
     == ["{alike.to_fixed(0)}% alike", "{gap.to_fixed(1)} µm gap"]
 
   rivals = expected.queue
-    .filter(it => it.0 != join and [it.0.a, it.0.b].any(end => end == join.a or end == join.b))
-    .map(it => model.title(specimen, joins, it.0))
+    .filter(
+      it => it.join != join and [it.join.a, it.join.b].any(end => end == join.a or end == join.b)
+    )
+    .map(it => model.title(specimen, joins, it.join))
   expect tab.texts(css(".rivals button"))
     == rivals.map(it => if it == title { "By another end" } else { "{it}" })
 }
@@ -113,7 +114,7 @@ fn expect_question(tab: BrowserTab, expected: Expected) {
 fn expect_preview(tab: BrowserTab, expected: Expected) {
   now = model.table(expected.specimen, expected.joins())
   var changes = List<(Text, Int)>()
-  for i, count in model.table(expected.specimen, expected.joins() + [expected.question().0]) {
+  for i, count in model.table(expected.specimen, expected.joins() + [expected.question().join]) {
     (from, to, added) = (i / 17, i % 17, count - now[i])
     if max(from, to) == model.body_count or added == 0 { continue }
     outcome = if now[i] == 0 { "new" } else { "to {count}" }
@@ -124,13 +125,22 @@ fn expect_preview(tab: BrowserTab, expected: Expected) {
   expect tab.count(css(".changing")) == changes.size and tab.count(css(".proposed")) == changes.size
 }
 
+fn movement(queue_before: [Row], now: Row) -> List<Text> {
+  if queue_before.is_empty() { return [] }
+  before = queue_before.first_where(it => it.join == now.join) else return ["back"]
+  change = now.total * before.route.size - before.total * now.route.size
+  size = change.abs().ceil_div(before.route.size * now.route.size)
+  if change > 0 { ["▲ {size}"] } else if change < 0 { ["▼ {size}"] } else { [] }
+}
+
 fn expect_queue(tab: BrowserTab, expected: Expected, edit rng: Rng) {
   open_pile(tab, :queue)
   for index in rows_to_read(expected.queue.size, edit rng) {
-    (join, gain) = expected.queue[index]
+    question = expected.queue[index]
     at = row(tab, :queue, index)
     expect tab.texts(css("{at} .title, {at} .gain"))
-      == [model.title(expected.specimen, expected.joins(), join), "+{gain}"]
+      == [model.title(expected.specimen, expected.joins(), question.join), question.figure()]
+    expect tab.texts(css("{at} .moved")) == movement(expected.queue_before, question)
   }
 }
 
@@ -183,7 +193,7 @@ fn take_step(tab: BrowserTab, edit expected: Expected, step: Step, edit rng: Rng
   match step {
     :answer(answer) => {
       tab.press(key_for(answer))
-      expected.verdicts.push(Given { join: expected.question().0, answer })
+      expected.verdicts.push(Given { join: expected.question().join, answer })
       expected.picked = none
       expected.requeue()
     }
@@ -191,7 +201,7 @@ fn take_step(tab: BrowserTab, edit expected: Expected, step: Step, edit rng: Rng
       index = rng.below(if step == :pick_high { 12 } else { expected.queue.size })
       open_pile(tab, :queue)
       tab.click(css("{row(tab, :queue, index)} button"))
-      expected.picked = expected.queue[index].0
+      expected.picked = expected.queue[index].join
     }
     :undo_last => {
       tab.press("u")

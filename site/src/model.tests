@@ -1,5 +1,5 @@
-// A slow and obvious version of the rules, written from the brief, to compare the page with. It
-// shares only the specimen with the real code.
+// A slow and obvious version of the rules, written from the brief and its tickets, to compare the
+// page with. It shares only the specimen with the real code.
 import ./rules/cells { Join }
 import ./tissue/anatomy { neurons }
 import ./tissue/specimen { Specimen }
@@ -25,10 +25,6 @@ pub fn wired(specimen: Specimen, joins: [Join]) -> Int {
   specimen.synapses.count(it => label[it.from] < body_count and label[it.to] < body_count)
 }
 
-pub fn gain(specimen: Specimen, joins: [Join], join: Join) -> Int {
-  wired(specimen, joins + [join]) - wired(specimen, joins)
-}
-
 // The candidates that could still be joined.
 pub fn possible(specimen: Specimen, joins: [Join]) -> List<Join> {
   label = labels(specimen, joins)
@@ -39,13 +35,71 @@ pub fn possible(specimen: Specimen, joins: [Join]) -> List<Join> {
   })
 }
 
-// The questions in the order that they should be asked, each with its gain.
-pub fn queue(specimen: Specimen, joins: [Join], dismissed: [Join] = []) -> List<(Join, Int)> {
+// A row of the queue. `route` is the best one that starts with `join`, and includes it.
+pub data Row { join: Join, gain: Int, route: List<Join>, total: Int }
+
+// Halves and thirds of small numbers are equal as floats just when they're really equal.
+pub fn Row.rate(self) -> F64 { F64(@total) / F64(@route.size) }
+
+pub fn Row.figure(self) -> Text {
+  if @route.size == 1 { "+{@total}" } else { "+{@total} in {@route.size}" }
+}
+
+// `cells` has the loose cells that a route reaches, after `bodies`, which stands for all the rest.
+data Walk { joins: List<Join>, cells: List<Int> }
+
+const bodies = -1
+
+// Every way to make one of these walks a question longer, in the shuffled order.
+fn extended(walks: [Walk], cell_of: [Int], questions_at: Map<Int, List<Join>>) -> List<Walk> {
+  var longer = List<Walk>()
+  for walk in walks {
+    for join in questions_at[walk.cells[walk.cells.size - 1]] {
+      further = [cell_of[join.a.piece], cell_of[join.b.piece]].filter(it => not walk.cells.has(it))
+      if further.is_empty() { continue }
+      if walk.joins.any(it => [it.a, it.b].any(end => end == join.a or end == join.b)) { continue }
+      longer.push(Walk { joins: walk.joins + [join], cells: walk.cells + further })
+    }
+  }
+
+  longer
+}
+
+// The questions in the order that they should be asked. This tries every route there is.
+pub fn queue(specimen: Specimen, joins: [Join], dismissed: [Join] = []) -> List<Row> {
+  open = possible(specimen, joins).filter(join => not dismissed.has(join))
+  cell_of = labels(specimen, joins).map(label => if label < body_count { bodies } else { label })
+  var questions_at = Map<Int, List<Join>>(), unwired = Map<(Int, Int), Int>()
+  for join in open {
+    for end in [join.a, join.b] {
+      questions_at.get_or_insert(cell_of[end.piece], []).push(join)
+    }
+  }
+
+  for synapse in specimen.synapses {
+    pair = (cell_of[synapse.from], cell_of[synapse.to])
+    if pair != (bodies, bodies) { unwired.get_or_insert(pair, 0) += 1 }
+  }
+
   before = wired(specimen, joins)
-  possible(specimen, joins)
-    .filter(join => not dismissed.has(join))
-    .map(join => (join, wired(specimen, joins + [join]) - before))
-    .sorted_by(((_, gain)) => -gain)
+  open
+    .map(join => {
+      gain = wired(specimen, joins + [join]) - before
+      var best = Row { join, gain, route: [join], total: gain }
+      cells = [cell_of[join.a.piece], cell_of[join.b.piece]].sorted()
+      if cells[0] != bodies { return best }
+
+      twos = extended([Walk { joins: [join], cells }], cell_of, questions_at)
+      for walk in twos + extended(twos, cell_of, questions_at) {
+        total = walk.cells.sum(from => walk.cells.sum(to => unwired.get((from, to)) else 0))
+        if F64(total) / F64(walk.joins.size) > best.rate() {
+          best = Row { join, gain, route: walk.joins, total }
+        }
+      }
+
+      best
+    })
+    .sorted_by(row => (-row.rate(), -row.gain))
 }
 
 // The wiring table, row after row, with the loose pieces last.

@@ -7,8 +7,9 @@ import ./news
 import ./notebook { Entry, Notebook, SpecimenNumber, entries_of, restore }
 import ./rules/cells { Join }
 import ./rules/connections { CellPair, list_connections }
-import ./rules/queue { Question, rank, rivals_of }
+import ./rules/queue { rank, rivals_of }
 import ./rules/review { Answer, Review }
+import ./rules/routes { Question }
 import ./rules/wiring { count_wired, tally }
 import ./tissue/anatomy { neurons }
 import ./tissue/specimen { generate }
@@ -44,8 +45,8 @@ var chosen: Join? = none
 // A connection that's being looked at. The question waits meanwhile, and can't be answered.
 pub var inspected: CellPair? = none
 
-// The queue as it was before the last verdict, for showing how it has changed.
-pub var gains_before: Map<Join, Int>? = none
+// Each question's rate before the last verdict, for showing how the queue has changed.
+pub var rates_before: Map<Join, Int>? = none
 
 // What the last verdict did, in words.
 pub var latest_news = ""
@@ -63,7 +64,7 @@ pub live rivals: List<Join> = if @current is some(question) {
 
 // Those that the last verdict ruled out are first.
 pub live ruled_out =
-  find_ruled_out(@review, @specimen.candidates).sorted_by(it => @gains_before?.has(it.join) != true)
+  find_ruled_out(@review, @specimen.candidates).sorted_by(it => @rates_before?.has(it.join) != true)
 
 pub live counts = tally(@review.cells, @specimen.synapses)
 pub live wired = count_wired(@review.cells, @specimen.synapses)
@@ -121,7 +122,7 @@ fn catch_up(applies_to: fn(Review) -> Bool) -> Bool {
 // Changes the verdicts, saves them, and measures what that did.
 fn amend(change: fn(edit Review)) -> news.Effect {
   (wired_before, ruled_out_before) = (@wired, @ruled_out.size)
-  @gains_before = Map.of(@questions, it => (it.join, it.gain))
+  @rates_before = Map.of(@questions, it => (it.join, it.route.rate()))
   change(edit @review)
   save()
   news.Effect {
@@ -156,7 +157,7 @@ fn load() {
 
   @review = saved_review()
   choose(none)
-  @gains_before = none
+  @rates_before = none
   @latest_news = ""
 }
 

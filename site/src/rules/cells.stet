@@ -121,6 +121,11 @@ pub fn Cells.has_body(self, piece: Size) -> Bool {
   @roots[piece] < @body_count
 }
 
+// The root of each piece's cell, or none if that cell has a body.
+pub fn Cells.loose_roots(self) -> List<Size?> {
+  @roots.map(root => if root < @body_count { none } else { some(root) })
+}
+
 pub fn Cells.obstacle(self, join: Join) -> Obstacle? {
   require join.a.piece < @roots.size and join.b.piece < @roots.size
   claim (result is none) == is_possible(@joins, @body_count, join)

@@ -1,4 +1,9 @@
+import random { Rng }
 import ./helpers { between }
+import ./review { Answer }
+import ./wiring { count_wired }
+import ../model { Row }
+import ../tissue/specimen { Specimen, generate }
 
 // Pieces 0 and 1 have cell bodies. Piece 2 has two synapses with a cell, and piece 3 has one.
 // Piece 4 has three, but they're all with piece 2.
@@ -19,8 +24,9 @@ fn queue_of(review: Review) -> List<(Size, Size, Int)> {
   rank(review, candidates, synapses).map(it => (it.join.a.id, it.join.b.id, it.gain))
 }
 
-test "the largest gain is first, and ties keep their order" {
-  expect queue_of(Review(5, 2)) == [(0, 20, 2), (12, 21, 2), (30, 11, 1), (31, 41, 0), (10, 40, 0)]
+// The join to piece 4 wires nothing, but leads on to the synapse of piece 3.
+test "the highest rate is first, and ties keep their order" {
+  expect queue_of(Review(5, 2)) == [(0, 20, 2), (12, 21, 2), (30, 11, 1), (10, 40, 0), (31, 41, 0)]
 }
 
 test "a join drops its rival and promotes its partners, until it's undone" {
@@ -47,4 +53,81 @@ test "rivals are the other questions that share an end" {
     join => Question { join, gain: 0 }
   )
   expect rivals_of(between(20, 0), questions) == [between(30, 20), between(21, 0)]
+}
+
+fn rows_of(specimen: Specimen, review: Review) -> List<Row> {
+  rank(review, specimen.candidates, specimen.synapses).map(it => Row {
+    join: it.join,
+    gain: it.gain,
+    route: [it.join] + it.route.later,
+    total: it.route.total,
+  })
+}
+
+// With so few pieces, ends and synapses, many routes tie, share an end or double back.
+fn crowded_specimen(edit rng: Rng) -> Specimen {
+  pieces: List<Size> = [0, 1, 16, 17, 18, 19, 20, 21, 22, 23]
+  var joins = Set<Join>(), contacts = List<Synapse>()
+  for _ in 0..rng.below(40) {
+    ends = rng.sample(pieces, 2).sorted().map(piece => 10 * piece + rng.below(3))
+    joins.add(between(ends[0], ends[1]))
+  }
+
+  for _ in 0..rng.below(30) {
+    contacts.push(Synapse { from: pieces[rng.below(10)], to: pieces[rng.below(10)] })
+  }
+
+  Specimen {
+    piece_count: 24,
+    synapses: contacts,
+    candidates: joins.keys(),
+    nodes: [],
+    piece_of: [],
+    bodies: [],
+    ends: [],
+    synapse_sites: [],
+  }
+}
+
+fn expect_promise_kept(specimen: Specimen, take review: Review, row: Row) {
+  before = count_wired(review.cells, specimen.synapses)
+  for join in row.route { expect review.decide(join, :join) }
+  expect count_wired(review.cells, specimen.synapses) == before + row.total
+}
+
+test "through any verdicts and undos, the queue is the model's, and its routes can be joined" (
+  seed: u32,
+) {
+  var rng = random.new(seed), review = Review(24, model.body_count)
+  specimen = crowded_specimen(edit rng)
+  for _ in 0..12 {
+    rows = rows_of(specimen, review)
+    given = review.verdicts.keys()
+    expect rows == model.queue(specimen, review.cells.joins, dismissed: given)
+    for row in rows { expect_promise_kept(specimen, review, row) }
+
+    if not given.is_empty() and rng.chance(0.3) {
+      review.undo(given[rng.below(given.size)])
+    } else if not rows.is_empty() {
+      review.decide(
+        rows[rng.below(rows.size)].join,
+        [Answer.join, :join, :reject, :unsure][rng.below(4)],
+      )
+    }
+  }
+}
+
+test "answering specimen 1 by the key wires 90% in 887 verdicts" {
+  set_time_limit(5m)
+  specimen = generate(1)
+  var review = Review(specimen.piece_count, model.body_count)
+  var wired_after = [count_wired(review.cells, specimen.synapses)].list()
+  for _ in 0..887 {
+    top = rank(review, specimen.candidates, specimen.synapses)[0].join
+    review.decide(top, if specimen.is_true(top) { :join } else { :reject })
+    wired_after.push(count_wired(review.cells, specimen.synapses))
+  }
+
+  expect (wired_after[100], wired_after[200], wired_after[887]) == (1830, 2219, 3243)
+  expect specimen.synapses.size == 3600 and wired_after[886] < 3240
 }

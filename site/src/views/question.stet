@@ -1,8 +1,8 @@
 // The question that's being asked, its evidence, and the buttons that answer it.
 import icons { Icon }
 import ../names { names_of, title_of }
-import ../rules/queue { Question }
 import ../rules/review { Answer }
+import ../rules/routes { Question }
 import ../rules/connections { CellPair }
 import ../session
 import ../tissue/anatomy { neurons }

@@ -10,7 +10,7 @@ fn shown_table(tab: BrowserTab) -> List<Int> {
 
 test "the table follows each verdict, and always holds every synapse" {
   specimen = generate(first_specimen)
-  (join, _) = model.queue(specimen, [])[0]
+  join = model.queue(specimen, [])[0].join
   tab = open_tab("/")
   expect shown_table(tab) == model.table(specimen, [])
   tab.click("Join")

@@ -44,4 +44,5 @@ li { margin: 0; font-size: 0.85rem; }
 .question[aria-current="true"] { background-color: var(--secondary); box-shadow: inset 2px 0 var(--first); }
 .title { flex: 1; min-width: 0; overflow: hidden; text-overflow: ellipsis; white-space: nowrap; text-align: left; }
 .moved { font-size: 0.75rem; color: var(--second); white-space: nowrap; }
-.gain { color: var(--synapse); font-variant-numeric: tabular-nums; }
+.gain { color: var(--synapse); font-variant-numeric: tabular-nums; white-space: nowrap; }
+.gain small { font-size: 0.75rem; font-weight: 400; color: inherit; }

@@ -6,7 +6,7 @@ import ../names { title_of }
 import ../picture/framing { whole_brain }
 import ../picture/camera { Camera }
 import ../picture/scene { Scene, of_brain }
-import ../rules/queue { Question }
+import ../rules/routes { Question, sixths }
 import ../session
 import ../viewer
 
@@ -64,37 +64,41 @@ view Locator() {
 }
 
 view Queue() {
-  live top_gain = session.questions.first()?.gain else 0
+  live top_rate = session.questions.first()?.route.rate() else 0
 
   if session.questions.is_empty() { <p class="empty">"No questions are left."</p> }
   <ol id="queue" aria-label="Queue">
     for question in session.questions key (question.join.a.id, question.join.b.id) row_height 36 {
-      <li><QueueRow question={question} top_gain={@top_gain}/></li>
+      <li><QueueRow question={question} top_rate={@top_rate}/></li>
     }
   </ol>
 }
 
-view QueueRow(question: Question, top_gain: Int) {
+view QueueRow(question: Question, top_rate: Int) {
   <button
     class="plain question"
     aria-current={session.current == question}
-    style.background-size="{100 * question.gain / max(top_gain, 1)}% 2px"
+    style.background-size="{100 * question.route.rate() / max(top_rate, 1)}% 2px"
     on.click={session.choose(question.join)}
   >
     <span class="title">{title_of(session.review.cells, question.join)}</span>
     if movement_of(question) is some(movement) { " " <small class="moved">{movement}</small> }
-    " " <b class="gain">"+{question.gain}"</b>
+    " "
+    <b class="gain">
+      "+{question.route.total}"
+      if question.route.length() > 1 { <small>" in {question.route.length()}"</small> }
+    </b>
   </button>
 }
 
 fn movement_of(question: Question) -> Text? {
-  movement_between((try session.gains_before).get(question.join), question.gain)
+  movement_between((try session.rates_before).get(question.join), question.route.rate())
 }
 
-// A question that had no gain before wasn't in the queue.
-fn movement_between(gain_before: Int?, gain: Int) -> Text? {
-  before = gain_before else return "back"
-  if gain > before { return "▲ {gain - before}" }
-  if gain < before { return "▼ {before - gain}" }
+// A question that had no rate before wasn't in the queue.
+fn movement_between(rate_before: Int?, rate: Int) -> Text? {
+  before = rate_before else return "back"
+  if rate > before { return "▲ {(rate - before).ceil_div(sixths)}" }
+  if rate < before { return "▼ {(before - rate).ceil_div(sixths)}" }
   none
 }

@@ -7,9 +7,10 @@ import ../tissue/specimen { Specimen, first_specimen, generate }
 with test_tabs
 
 fn expect_queue(tab: BrowserTab, specimen: Specimen, joins: [Join], dismissed: [Join] = []) {
-  top = model.queue(specimen, joins, dismissed: dismissed)[..10]
-  expect tab.texts(css("#queue .title"))[..10] == top.map(it => model.title(specimen, joins, it.0))
-  expect tab.texts(css("#queue .gain"))[..10] == top.map(it => "+{it.1}")
+  top = model.queue(specimen, joins, dismissed: dismissed)[..15]
+  expect tab.texts(css("#queue .title"))[..15]
+    == top.map(it => model.title(specimen, joins, it.join))
+  expect tab.texts(css("#queue .gain"))[..15] == top.map(it => it.figure())
 }
 
 test "each verdict reorders the queue" {
@@ -17,28 +18,30 @@ test "each verdict reorders the queue" {
   specimen = generate(first_specimen)
   tab = open_tab("/")
   expect_queue(tab, specimen, [])
-  first = model.queue(specimen, [])[0].0
+  first = model.queue(specimen, [])[0].join
   tab.click("Join")
   expect_queue(tab, specimen, [first])
-  second = model.queue(specimen, [first])[0].0
+  second = model.queue(specimen, [first])[0].join
   tab.click("Reject")
   expect_queue(tab, specimen, [first], dismissed: [second])
 }
 
-test "a question whose stake has grown says by how much" {
+test "a question whose rate has changed says by how much" {
   set_time_limit(120s)
   specimen = generate(first_specimen)
-  (join, _) = model.queue(specimen, [])[6]
-  growths = model.queue(specimen, [join])[..13]
-    .map(((other, gain)) => gain - model.gain(specimen, [], other))
-    .filter(growth => growth > 0)
-  expect growths == [66, 29]
+  before = model.queue(specimen, [])
+  join = before[6].join
+  rates_before = Map.of(before, it => (it.join, it.rate()))
+  changes = model.queue(specimen, [join])[..13]
+    .map(it => it.rate() - rates_before[it.join])
+    .filter(change => change != 0.0)
+  expect changes == [66, -17]
 
   tab = open_tab("/")
   expect tab.count(css(".moved")) == 0
   tab.click(css("#queue .title", text: model.title(specimen, [], join)))
   tab.click("Join")
-  expect tab.texts(css(".moved"))[..2] == ["▲ 66", "▲ 29"]
+  expect tab.texts(css(".moved"))[..2] == ["▲ 66", "▼ 17"]
 }
 
 test "a question can be answered out of turn, and then the top one is next" {
@@ -99,7 +102,7 @@ test "a ruled out title names a joined piece by its cell, and then by its number
 test "an early verdict can be undone without the later ones" {
   set_time_limit(120s)
   specimen = generate(first_specimen)
-  second = model.queue(specimen, [model.queue(specimen, [])[0].0])[0].0
+  second = model.queue(specimen, [model.queue(specimen, [])[0].join])[0].join
   tab = open_tab("/")
   tab.click("Join")
   tab.click("Join")
@@ -171,11 +174,14 @@ test "a second join between the same two pieces is ruled out as a loop" {
   expect tab.texts(css("#ruled-out small")).has("It would make a loop")
 }
 
+// These rates are in sixths.
 test movement_between {
-  some(5), 8 => some("▲ 3")
-  some(8), 5 => some("▼ 3")
-  some(5), 5 => none
-  none, 5    => some("back")
+  some(30), 48 => some("▲ 3")
+  some(48), 30 => some("▼ 3")
+  some(2), 3   => some("▲ 1")
+  some(39), 30 => some("▼ 2")
+  some(30), 30 => none
+  none, 30     => some("back")
 }
 
 // The first gap is at x = 0.3 and y = 3.1, and the map is centered on (1, 6) and is 116 µm high.
