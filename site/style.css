@@ -5,9 +5,10 @@
 :root {
   --font-size: 15px;
 
-  /* The two sides of a question, and its synapses, have the same colors here as in the picture. */
+  /* The two sides of a question, its route and its synapses have the same colors in the picture. */
   --first: hsl(194 95% 62%);
   --second: hsl(36 100% 62%);
+  --further: hsl(130 55% 66%);
   --synapse: hsl(325 100% 74%);
   --good: hsl(150 60% 58%);
   --fair: hsl(52 75% 62%);

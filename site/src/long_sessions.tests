@@ -89,12 +89,18 @@ fn expect_figures(tab: BrowserTab, expected: Expected) {
 
 fn expect_question(tab: BrowserTab, expected: Expected) {
   (specimen, joins) = (expected.specimen, expected.joins())
-  Row { join, gain, .. } = expected.question()
+  Row { join, gain, route, total } = expected.question()
   title = model.title(specimen, joins, join)
   (cell, piece) = title.cut_text(" + ")
   expect tab.texts(css("#question")) == ["Does {piece else ""} continue {cell}?"]
   expect tab.texts(css("#stake b"))
     == if gain == 0 { [] } else { [gain.with_noun("synapse", "synapses")] }
+
+  (_, promise) = tab.texts(css("#stake"))[0].cut_text(" With ")
+  more = if route.size == 2 { "1 more join" } else { "2 more joins" }
+  expect promise == if route.size == 1 { none } else { some("{more}, it could wire {total.with_commas()} in all.") }
+  expect tab.texts(css(".leads button")) == route[1..].map(it => model.title(specimen, joins, it))
+  expect total == model.wired(specimen, joins + route) - model.wired(specimen, joins)
 
   (a, b) = (specimen.ends[join.a.id], specimen.ends[join.b.id])
   alike = min(a.radius, b.radius) / max(a.radius, b.radius) * 100.0

@@ -1,5 +1,5 @@
 // The middle of the page: the picture, and the controls for what it shows.
-import ./question { Answers, ConnectionHeading, Finished, Gauges, Heading, Rivals }
+import ./question { Answers, ConnectionHeading, Finished, Gauges, Heading, LeadsTo, Rivals }
 import ./stage { Stage }
 import ../session
 import ../viewer
@@ -28,6 +28,7 @@ pub view Bench(on.another_specimen) {
         </button>
       } else if session.current is some(question) {
         <Gauges evidence={session.specimen.evidence(question.join)}/>
+        <LeadsTo route={question.route}/>
         <Rivals question={question}/>
         <Answers/>
       } else {

@@ -3,6 +3,7 @@ hgroup p { margin: 0.15rem 0 0; color: var(--muted-foreground); }
 hgroup b { color: var(--synapse); }
 .first { color: var(--first); }
 .second { color: var(--second); }
+.further { color: var(--further); }
 
 .gauges { display: grid; grid-template-columns: repeat(3, 1fr); gap: 1.25rem; margin: 0; }
 .gauge { display: grid; grid-template-columns: 1fr auto; gap: 0.15rem 0.25rem; font-size: 0.8rem; }
@@ -16,10 +17,13 @@ hgroup b { color: var(--synapse); }
 .meter { grid-column: 1 / -1; height: 5px; border-radius: 3px; background: var(--border); }
 .meter i { display: block; height: 100%; border-radius: 3px; background: var(--tone); transition: width 0.4s; }
 
-.rivals { display: flex; flex-wrap: wrap; align-items: center; gap: 0.25rem 0.4rem; min-height: 1.9rem; }
-.rivals span { font-size: 0.8rem; color: var(--muted-foreground); }
-.rivals button { white-space: nowrap; font-size: 0.8rem; color: hsl(250 70% 84%); background: hsl(250 24% 24%); }
+.choices { display: flex; flex-wrap: wrap; align-items: center; gap: 0.25rem 0.4rem; min-height: 1.9rem; }
+.choices span { font-size: 0.8rem; color: var(--muted-foreground); }
+.choices button { white-space: nowrap; font-size: 0.8rem; }
+.rivals button { color: hsl(250 70% 84%); background: hsl(250 24% 24%); }
 .rivals button:hover { background: hsl(250 24% 32%); }
+.leads button { color: var(--further); background: hsl(140 30% 17%); }
+.leads button:hover { background: hsl(140 30% 24%); }
 
 .answers { display: grid; grid-template-columns: 1fr auto 1fr; gap: 0.6rem; }
 .answers button { min-height: 2.75rem; font-size: 1rem; justify-content: center; }
@@ -31,7 +35,8 @@ hgroup b { color: var(--synapse); }
 
 @media (max-width: 30rem) {
   h2 { font-size: 1.1rem; }
+  hgroup p { font-size: 0.85rem; }
   .gauges { gap: 0.75rem; }
   .reading { font-size: 0.95rem; }
-  .rivals button { padding-inline: 0.4rem; }
+  .choices button { padding-inline: 0.4rem; }
 }

@@ -2,7 +2,7 @@
 import icons { Icon }
 import ../names { names_of, title_of }
 import ../rules/review { Answer }
-import ../rules/routes { Question }
+import ../rules/routes { Question, Route }
 import ../rules/connections { CellPair }
 import ../session
 import ../tissue/anatomy { neurons }
@@ -10,6 +10,7 @@ import ../tissue/evidence { Evidence }
 
 pub view Heading(question: Question) {
   (cell, piece) = names_of(session.review.cells, question.join)
+  Route { later, total } = question.route
 
   <hgroup>
     <h2 id="question">
@@ -20,6 +21,10 @@ pub view Heading(question: Question) {
         "Joining them wouldn’t wire any synapses yet."
       } else {
         "Joining them would wire " <b>{question.gain.with_noun("synapse", "synapses")}</b> "."
+      }
+      if not later.is_empty() {
+        " With " <span class="further">{later.size.with_noun("more join", "more joins")}</span>
+        ", it could wire {total.with_commas()} in all."
       }
     </p>
   </hgroup>
@@ -89,11 +94,24 @@ view Gauge(label: Str, score: F64, children: view()) {
   </div>
 }
 
+pub view LeadsTo(route: Route) {
+  if route.later.is_empty() { return }
+
+  <div class="choices leads" role="group" aria-label="Leads to">
+    <span>"Leads to"</span>
+    for join in route.later key (join.a.id, join.b.id) {
+      <button class="small" on.click={session.choose(join)}>
+        {title_of(session.review.cells, join)}
+      </button>
+    }
+  </div>
+}
+
 // The hardest questions are settled by comparing them with their rivals.
 pub view Rivals(question: Question) {
   live own_title = title_of(session.review.cells, question.join)
 
-  <div class="rivals" role="group" aria-label="Rivals">
+  <div class="choices rivals" role="group" aria-label="Rivals">
     <span>
       if session.rivals.is_empty() { "No other question wants these ends." } else { "Rivals" }
     </span>

@@ -92,6 +92,7 @@ test "questions that a join makes impossible leave the queue, and return when it
 
 test "a ruled out title names a joined piece by its cell, and then by its number" {
   tab = open_tab("/")
+  expect tab.texts(css("#queue li"))[14] == "KC2 + piece 1183 +65"
   tab.click(css("#queue .title", text: "KC2 + piece 1183"))
   tab.click("Join")
   open_pile(tab, "Ruled out")

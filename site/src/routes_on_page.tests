@@ -1,0 +1,111 @@
+// What the page shows of routes, on the cases that the owner worked out.
+import test_tabs { BrowserTab, css, open_tab, wait }
+import ./pages { open_with }
+
+with test_tabs
+
+fn open_specimen_1() -> BrowserTab { open_with(`{"open": 1, "entries": []}`) }
+
+// Rows count from 1. Only those in sight are drawn, so this scrolls to the row first.
+fn row(tab: BrowserTab, place: Int) -> Text {
+  selector = css("#queue li[aria-posinset='{place}'] button")
+  if tab.count(selector) == 0 {
+    tab.scroll_by(css(".scroller"), 0.0, -1_000_000.0)
+    tab.scroll_by(css(".scroller"), 0.0, F64(place - 1) * 36.0)
+    wait(50ms)
+  }
+
+  selector
+}
+
+fn text_of_row(tab: BrowserTab, place: Int) -> Text { tab.texts(row(tab, place))[0] }
+fn stake(tab: BrowserTab) -> Text { tab.texts(css("#stake"))[0] }
+fn leads_to(tab: BrowserTab) -> List<Text> { tab.texts(css(".leads button")) }
+fn wired(tab: BrowserTab) -> Text { tab.texts(css("#wired b"))[0] }
+
+test "routes rank below larger single joins, and of equals the larger own join is first" {
+  tab = open_tab("/")
+  expect List.filled_by(13, i => text_of_row(tab, i + 1)) == [
+    "KC1 + piece 1057 +166", "KC3 + piece 1057 +166", "MBO2 + piece 1057 +166",
+    "KC3 + piece 1318 +118", "MBO2 + piece 1318 +118", "KC1 + piece 1318 +118",
+    "PN2 + piece 814 +100", "PN1 + piece 814 +100", "PN3 + piece 814 +100", "KC1 + piece 814 +100",
+    "LH3 + piece 669 +166 in 2", "MBO1 + piece 1082 +166 in 2", "MBO2 + piece 1691 +73",
+  ]
+  expect not tab.is_visible("Leads to") and stake(tab) == "Joining them would wire 166 synapses."
+  expect tab.attribute(row(tab, 12), "style") == "background-size: 50% 2px;"
+
+  tab.click(row(tab, 11))
+  expect tab.is_visible("Leads to") and tab.texts(css("#stake b")) == ["66 synapses"]
+}
+
+test "a scrap's route isn't previewed, and is lost when its prize is joined elsewhere" {
+  set_time_limit(120s)
+  tab = open_tab("/")
+  tab.click(row(tab, 12))
+  expect stake(tab)
+    == "Joining them wouldn’t wire any synapses yet. With 1 more join, it could wire 166 in all."
+  expect leads_to(tab) == ["piece 1057 + piece 1082"] and tab.count(css(".changing")) == 0
+
+  tab.click(row(tab, 1))
+  tab.click("Join")
+  expect wired(tab) == "476"
+  expect text_of_row(tab, 3765) == "MBO1 + piece 1082 ▼ 83 +0"
+}
+
+test "joining a route's first question wires its own part, and brings up the next" {
+  set_time_limit(120s)
+  tab = open_specimen_1()
+  expect wired(tab) == "275" and text_of_row(tab, 8) == "PN3 + piece 792 +231 in 2"
+  tab.click(row(tab, 8))
+  expect tab.texts(css("#stake b")) == ["82 synapses"]
+    and leads_to(tab) == ["piece 792 + piece 860"]
+  tab.click("Join")
+  expect tab.has_text(css(".news"), "Joined piece 792 to PN3: 82 synapses wired")
+  expect wired(tab) == "357" and text_of_row(tab, 1) == "PN3 + piece 860 ▲ 149 +149"
+  tab.click("Join")
+  expect wired(tab) == "506"
+}
+
+test "a later question that's rejected or set aside leaves the route, until that's undone" {
+  set_time_limit(120s)
+  tab = open_specimen_1()
+  for answer in ["Reject", "Not sure"] {
+    tab.click(row(tab, 8))
+    tab.click(css(".leads button", text: "piece 792 + piece 860"))
+    expect tab.texts(css("#question")) == ["Does piece 860 continue piece 792?"]
+    tab.click(answer)
+    expect wired(tab) == "275" and text_of_row(tab, 8) == "PN3 + piece 792 ▼ 2 +228 in 2"
+    tab.click(row(tab, 8))
+    expect leads_to(tab) == ["piece 440 + piece 792"]
+    tab.click("Undo")
+    expect text_of_row(tab, 8) == "PN3 + piece 792 ▲ 2 +231 in 2"
+  }
+}
+
+test "a route of three wires what it promised, and the keyboard can pick along it" {
+  set_time_limit(120s)
+  tab = open_specimen_1()
+  expect text_of_row(tab, 10) == "PN2 + piece 492 +326 in 3"
+  tab.click(row(tab, 10))
+  expect stake(tab)
+    == "Joining them would wire 80 synapses. With 2 more joins, it could wire 326 in all."
+  expect leads_to(tab) == ["piece 492 + piece 578", "piece 578 + piece 860"]
+
+  for title in ["piece 578 + piece 860", "piece 492 + piece 578"] {
+    tab.press_in(css(".leads button", text: title), "enter")
+    tab.press("j")
+    expect wired(tab) == "275"
+    tab.click(css("#queue .title", text: "PN2 + piece 492"))
+  }
+
+  tab.click("Join")
+  expect wired(tab) == "601"
+}
+
+test "a route's total includes the synapses between its own pieces" {
+  set_time_limit(120s)
+  tab = open_tab("/")
+  expect text_of_row(tab, 238) == "ORN1 + piece 18 +5 in 2"
+  tab.click(row(tab, 238))
+  expect tab.texts(css("#stake b")) == ["2 synapses"] and leads_to(tab) == ["piece 18 + piece 376"]
+}
