@@ -98,7 +98,13 @@ fn expect_question(tab: BrowserTab, expected: Expected) {
 
   (_, promise) = tab.texts(css("#stake"))[0].cut_text(" With ")
   more = if route.size == 2 { "1 more join" } else { "2 more joins" }
-  expect promise == if route.size == 1 { none } else { some("{more}, it could wire {total.with_commas()} in all.") }
+  expect promise
+    == if route.size == 1 {
+      none
+    } else {
+      some("{more}, it could wire {total.with_commas()} in all.")
+    }
+
   expect tab.texts(css(".leads button")) == route[1..].map(it => model.title(specimen, joins, it))
   expect total == model.wired(specimen, joins + route) - model.wired(specimen, joins)
 

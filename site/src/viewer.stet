@@ -23,15 +23,16 @@ pub live scene = {
   match (session.inspected, session.current) {
     (some(pair), _) => of_connection(specimen, cells, pair)
     (none, some(question)) if @framing != :brain =>
-      of_question(specimen, cells, question.join, session.rivals)
+      of_question(specimen, cells, question.join, question.route.later, session.rivals)
     else => of_brain(specimen, cells, session.current?.join)
   }
 }
 
 live best_view = match (session.inspected, session.current) {
   (some(pair), _) => frame_connection(session.specimen, session.review.cells, pair)
-  (none, some(question)) =>
-    frame_join(session.specimen, session.review.cells, question.join, @framing)
+  (none, some(question)) => frame_join(
+    session.specimen, session.review.cells, question.join, question.route.later, @framing,
+  )
   (none, none) => whole_brain
 }
 

@@ -1,4 +1,7 @@
 import test_tabs { BrowserTab, css, open_blank_tab, open_tab, wait }
+import ./model
+import ./rules/cells { Cells }
+import ./tissue/specimen { first_specimen, generate }
 
 with test_tabs
 
@@ -61,6 +64,29 @@ test "a question that's picked is drawn as it is when its turn comes" {
   wait(50ms)
   expect tab.texts(css("#question")) == ["Does piece 1318 continue KC3?"]
   expect colors_around_gap(tab) == picked
+}
+
+test "the Piece view rings a route's gap in green, and the question's own in white" {
+  set_time_limit(120s)
+  specimen = generate(first_specimen)
+  route = model.queue(specimen, [])[11].route
+  tab = open_still()
+  tab.click(css("#queue .title", text: "MBO1 + piece 1082"))
+  tab.click("Piece")
+  wait(50ms)
+  box = tab.bounding_box(picture)
+  lens = frame_join(specimen, Cells(specimen.piece_count, 16), route[0], route[1..], :piece)
+    .lens(box.width, box.height)
+  radius = 6.0 + 1.5 * lens.scale()
+  [own, later] = route.map(it => {
+    lens.project(specimen.tip(it.a).position.toward(specimen.tip(it.b).position, 0.5))
+      else panic("it's behind the camera")
+  }) else panic("there are two")
+
+  white = tab.color_at(picture, own.x, own.y - radius)
+  expect min(white.r, white.b) > 240
+  green = tab.color_at(picture, later.x, later.y + 0.6 * radius)
+  expect green.g > 200 and green.g > green.r + 50 and green.g > green.b + 50
 }
 
 test "the arrow keys turn the picture too" {

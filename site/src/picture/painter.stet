@@ -3,13 +3,14 @@ import browser
 import math { tau }
 import ./camera { Lens }
 import ./scene { Gap, Ink, Label, Scene, Tier }
-import ./strokes { Bundle, bundle }
+import ./strokes { Bundle, bundle, depth_range }
 import ../tissue/growth { body_radius }
 import ../tissue/specimen { Specimen }
 import ../tissue/vector { Vector }
 
 const night_lightness = 7.0
 const synapse_radius = 0.085
+const route_mark = "hsl(130 90% 76%)"
 
 pub fn paint(pen: CanvasRenderingContext2D, specimen: Specimen, scene: Scene, lens: Lens) {
   pen.clear_rect(0, 0, lens.width, lens.height)
@@ -17,7 +18,7 @@ pub fn paint(pen: CanvasRenderingContext2D, specimen: Specimen, scene: Scene, le
   bundles = bundle(specimen, scene, lens)
   for tier in Tier.all { paint_fibers(pen, bundles.filter(it => it.ink.tier == tier)) }
   paint_synapses(pen, scene.synapses, lens)
-  if scene.gap is some(gap) { paint_gaps(pen, gap, scene.rival_gaps, lens) }
+  if scene.gap is some(gap) { paint_gaps(pen, gap, scene, lens) }
   for label in scene.labels { paint_label(pen, label, lens) }
 }
 
@@ -70,13 +71,30 @@ fn paint_synapses(pen: CanvasRenderingContext2D, sites: [Vector], lens: Lens) {
 }
 
 // From close by a gap is a dotted line, and from far away it's ringed, so that it can be found.
-fn paint_gaps(pen: CanvasRenderingContext2D, gap: Gap, rival_gaps: [Gap], lens: Lens) {
+// The question's own gap has the boldest mark, and is painted last.
+fn paint_gaps(pen: CanvasRenderingContext2D, gap: Gap, scene: Scene, lens: Lens) {
+  // A mark whose fibers have faded into the dark would seem to be at the two ends.
+  route_gaps = scene.route_gaps.filter(
+    it => lens.project(it.middle()) is some(spot) and spot.depth.abs() <= depth_range
+  )
   if lens.camera.span >= 24.0 {
-    paint_ring(pen, gap.from.toward(gap.to, 0.5), lens, 6.0 + 1.5 * lens.scale())
+    radius = 6.0 + 1.5 * lens.scale()
+    for later in route_gaps {
+      paint_ring(pen, later.middle(), lens, 0.6 * radius, style: route_mark)
+    }
+
+    paint_ring(
+      pen,
+      gap.middle(),
+      lens,
+      radius,
+      width: if route_gaps.is_empty() { 1.5 } else { 3.0 },
+    )
     return
   }
 
-  for rival in rival_gaps { paint_dots(pen, rival, lens, "hsl(250 80% 80%)", 2) }
+  for rival in scene.rival_gaps { paint_dots(pen, rival, lens, "hsl(250 80% 80%)", 2) }
+  for later in route_gaps { paint_dots(pen, later, lens, route_mark, 3) }
   paint_dots(pen, gap, lens, "white", 4)
   for end in [gap.from, gap.to] { paint_ring(pen, end, lens, 5) }
 }
@@ -94,10 +112,17 @@ fn paint_dots(pen: CanvasRenderingContext2D, gap: Gap, lens: Lens, style: Str, w
   pen.set_line_dash([])
 }
 
-fn paint_ring(pen: CanvasRenderingContext2D, center: Vector, lens: Lens, radius: F64) {
+fn paint_ring(
+  pen: CanvasRenderingContext2D,
+  center: Vector,
+  lens: Lens,
+  radius: F64,
+  style: Str = "white",
+  width: F64 = 1.5,
+) {
   spot = lens.project(center) else return
-  pen.stroke_style = "white"
-  pen.line_width = 1.5
+  pen.stroke_style = style
+  pen.line_width = width
   pen.begin_path()
   pen.arc(spot.x, spot.y, radius, 0, tau)
   pen.stroke()

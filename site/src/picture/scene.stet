@@ -12,9 +12,10 @@ pub type Tier = backdrop | support | lead
 
 pub data Ink { hue: F64, saturation: F64, lightness: F64, tier: Tier = :lead }
 
-// These match the style sheet's colors for the two sides of a question.
+// These match the style sheet's colors for the two sides of a question, and for its route.
 pub const first = Ink { hue: 194, saturation: 95, lightness: 56 }
 pub const second = Ink { hue: 36, saturation: 100, lightness: 56 }
+const further = Ink { hue: 130, saturation: 45, lightness: 44, tier: :support }
 const rival = Ink { hue: 250, saturation: 24, lightness: 42, tier: :support }
 const backdrop = Ink { hue: 222, saturation: 32, lightness: 21, tier: :backdrop }
 
@@ -29,6 +30,7 @@ pub data Scene {
   synapses: List<Vector> = [],
   labels: List<Label> = [],
   gap: Gap? = none,
+  route_gaps: List<Gap> = [],
   rival_gaps: List<Gap> = [],
 }
 
@@ -37,18 +39,29 @@ pub fn ink_for(neuron: Size) -> Ink {
   Ink { hue: (F64(neuron) * 137.5 + 20.0).floor_mod(360.0), saturation: 85, lightness: 64 }
 }
 
-// The two cells that a join would link, and the cells that compete for the same ends.
-pub fn of_question(specimen: Specimen, cells: Cells, join: Join, rivals: [Join]) -> Scene {
+// The two cells that a join would link, those that its route's later joins would reach, and those
+// that compete for the same ends. A cell that's more than one of these is drawn as the first.
+pub fn of_question(
+  specimen: Specimen,
+  cells: Cells,
+  join: Join,
+  later: [Join],
+  rivals: [Join],
+) -> Scene {
   Join { a, b } = facing(cells, join)
   piece = cells.roots[b.piece]
-  rival_cells = rivals.flat_map(it => [cells.roots[it.a.piece], cells.roots[it.b.piece]])
-  featured = [cells.roots[a.piece], piece] + rival_cells
+  (route_cells, rival_cells) = (roots_at(cells, later), roots_at(cells, rivals))
+  featured = [cells.roots[a.piece], piece] + route_cells + rival_cells
   Scene {
-    inks: [first, second] + List.filled(rival_cells.size, rival) + [backdrop],
+    inks: [first, second]
+      + List.filled(route_cells.size, further)
+      + List.filled(rival_cells.size, rival)
+      + [backdrop],
     ink_of: cells.roots.map(root => featured.find(root) else featured.size),
     joins: cells.joins,
     synapses: sites_where(specimen, cells, (from, to) => from == piece or to == piece),
     gap: gap_of(specimen, join),
+    route_gaps: later.map(it => gap_of(specimen, it)),
     rival_gaps: rivals.map(it => gap_of(specimen, it)),
   }
 }
@@ -80,6 +93,13 @@ pub fn of_brain(specimen: Specimen, cells: Cells, join: Join?) -> Scene {
     gap: join.map(it => gap_of(specimen, it)),
   }
 }
+
+// The cells on both sides of each join.
+pub fn roots_at(cells: Cells, joins: [Join]) -> List<Size> {
+  joins.flat_map(it => [cells.roots[it.a.piece], cells.roots[it.b.piece]])
+}
+
+pub fn Gap.middle(self) -> Vector { @from.toward(@to, 0.5) }
 
 fn gap_of(specimen: Specimen, join: Join) -> Gap {
   Gap { from: specimen.tip(join.a).position, to: specimen.tip(join.b).position }

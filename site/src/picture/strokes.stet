@@ -7,7 +7,7 @@ import ../tissue/specimen { Specimen }
 
 // Depth is cut into this many layers. The ends of the range are in spans from the target.
 const layer_count = 14
-const depth_range = 0.7
+pub const depth_range = 0.7
 const thinnest = 0.6
 
 pub data Line { from_x: F64, from_y: F64, to_x: F64, to_y: F64 }

@@ -19,8 +19,8 @@ test "each end of a question is drawn in its own color, with the lower piece on 
   specimen = generate(first_specimen)
   cells = Cells(specimen.piece_count, 16)
   for join in specimen.candidates[..20] {
-    lens = frame_join(specimen, cells, join, :ends).lens(600, 400)
-    bundles = bundle(specimen, of_question(specimen, cells, join, []), lens)
+    lens = frame_join(specimen, cells, join, [], :ends).lens(600, 400)
+    bundles = bundle(specimen, of_question(specimen, cells, join, [], []), lens)
     ends = [join.a, join.b].sorted_by(end => end.piece)
     for (end, ink) in [(ends[0], first), (ends[1], second)] {
       spot = lens.project(specimen.tip(end).position) else panic("an end is out of sight")
