@@ -97,6 +97,14 @@ test "the keyboard can find out all that hovering over a cell's name tells" {
   }
 }
 
+test "Help explains routes, their figure and their color" {
+  tab = open_tab("/")
+  tab.click("Help")
+  expect tab.texts(css("dialog em")) == ["wired", "route"]
+  expect tab.has_text(css("dialog"), "“+231 in 2” means")
+  expect tab.texts(css(".legend .further")) == ["Further pieces on its route, and their gaps"]
+}
+
 test "a phone shows the picture and the answers at once, with nothing cut off" {
   tab = open_tab("/")
   tab.resize(375, 667)

@@ -14,5 +14,6 @@ footer { display: flex; justify-content: end; }
 .legend .synapse::before { width: 0.5rem; margin-inline: 0.55rem; }
 .first { --swatch: var(--first); }
 .second { --swatch: var(--second); }
+.further { --swatch: hsl(130 45% 44%); }
 .rival { --swatch: hsl(250 24% 50%); }
 .synapse { --swatch: var(--synapse); }

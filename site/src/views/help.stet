@@ -9,7 +9,12 @@ pub view HelpDialog(on.close) {
     <p>
       "A computer traced sixteen nerve cells in a made-up fly, and left them in thousands of pieces. A synapse only counts as "
       <em>"wired"</em>
-      " once the pieces on both its sides lead back to a cell body. The queue starts with the join that would wire the most."
+      " once the pieces on both its sides lead back to a cell body."
+    </p>
+    <p>
+      "A large piece can lie behind a scrap, so the queue looks ahead. A "
+      <em>"route"</em>
+      " is a join from a cell with a body to a loose piece, and up to two more from there on. The queue starts with the question whose best route would wire the most for each join. “+231 in 2” means that this join and one more could wire 231 synapses, and ▲ or ▼ shows how the figure for each join has just changed. You still answer one question at a time, and can pick the later ones under “Leads to”."
     </p>
     <div class="columns">
       <div>
@@ -17,6 +22,7 @@ pub view HelpDialog(on.close) {
         <ul class="legend">
           <li class="first">"The cell, up to its loose end"</li>
           <li class="second">"The piece that may continue it"</li>
+          <li class="further">"Further pieces on its route, and their gaps"</li>
           <li class="rival">"Rivals for the same ends"</li>
           <li class="synapse">"The piece’s synapses"</li>
         </ul>
