@@ -33,7 +33,7 @@
   grid-template:
     "masthead masthead masthead" auto
     "work     bench    wiring" minmax(0, 1fr)
-    / clamp(17rem, 21vw, 23rem) minmax(0, 1fr) clamp(25rem, 31vw, 38rem);
+    / clamp(19rem, 21vw, 23rem) minmax(0, 1fr) clamp(25rem, 31vw, 38rem);
   height: 100dvh;
   min-height: 36rem;
 }
@@ -51,7 +51,7 @@
       "masthead masthead" auto
       "bench    bench" auto
       "work     wiring" auto
-      / minmax(16rem, 2fr) 3fr;
+      / minmax(19rem, 2fr) 3fr;
     height: auto;
   }
 

@@ -109,3 +109,31 @@ test "a route's total includes the synapses between its own pieces" {
   tab.click(row(tab, 238))
   expect tab.texts(css("#stake b")) == ["2 synapses"] and leads_to(tab) == ["piece 18 + piece 376"]
 }
+
+test "a phone shows a route of three, the two ends and the answers at once" {
+  set_time_limit(120s)
+  tab = open_specimen_1()
+  tab.resize(375, 667)
+  tab.click(css("#queue .title", text: "PN2 + piece 492"))
+  expect not tab.overflows_horizontally(css("html")) and leads_to(tab).size == 2
+  for box in tab.bounding_boxes(css("#question, .leads button, .answers button")) {
+    expect box.y >= 0.0 and box.y + box.height <= 667.0 and box.x + box.width <= 375.0
+  }
+
+  // The two ends are in the middle of the picture.
+  (picture, heading) = (tab.bounding_box(css("#picture")), tab.bounding_box(css("#stake")))
+  expect picture.height >= 280.0 and heading.y + heading.height < picture.y + 0.3 * picture.height
+}
+
+test "a row has room for its title beside a route and an arrow" {
+  set_time_limit(120s)
+  tab = open_tab("/")
+  tab.click("Join")
+  tab.click("Undo")
+  expect text_of_row(tab, 12) == "MBO1 + piece 1082 ▲ 83 +166 in 2"
+  for (width, height) in [(1130, 900), (720, 1100), (320, 568)] {
+    tab.resize(width, height)
+    expect not tab.overflows_horizontally(css("#queue .title", text: "MBO1 + piece 1082"))
+    expect not tab.overflows_horizontally(css("html"))
+  }
+}
