@@ -131,3 +131,35 @@ test "answering specimen 1 by the key wires 90% in 887 verdicts" {
   expect (wired_after[100], wired_after[200], wired_after[887]) == (1830, 2219, 3243)
   expect specimen.synapses.size == 3600 and wired_after[886] < 3240
 }
+
+// Joins more loose pieces to this one, and picks those that bring the most questions with them.
+fn with_large_cell(specimen: Specimen, seed: Size, count: Int) -> Review {
+  var review = Review(specimen.piece_count, model.body_count)
+  var brings = List.filled(specimen.piece_count, 0)
+  for end in specimen.candidates.flat_map(it => [it.a, it.b]) {
+    if end.piece >= model.body_count { brings[end.piece] += 1 }
+  }
+
+  for _ in 0..count {
+    roots = review.cells.roots
+    nearby =
+      specimen.candidates.filter(it => [it.a, it.b].any(end => roots[end.piece] == roots[seed]))
+    next = nearby
+        .filter(it => review.is_open(it))
+        .max_by(it => brings[it.a.piece] + brings[it.b.piece])
+      else panic("it has nowhere to grow")
+    review.decide(next, :join)
+    (brings[next.a.piece], brings[next.b.piece]) = (0, 0)
+  }
+
+  review
+}
+
+test "with hundreds of loose pieces joined into one, the queue is still the model's" {
+  set_time_limit(5m)
+  specimen = generate(4)
+  review = with_large_cell(specimen, 1057, 500)
+  cell = review.cells.roots[1057]
+  expect not review.cells.has_body(cell) and review.cells.roots.count(it => it == cell) == 501
+  expect rows_of(specimen, review) == model.queue(specimen, review.cells.joins)
+}
