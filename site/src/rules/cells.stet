@@ -121,8 +121,14 @@ pub fn Cells.has_body(self, piece: Size) -> Bool {
   @roots[piece] < @body_count
 }
 
-// The root of each piece's cell, or none if that cell has a body.
+// For each piece, the root of its cell, or none if that cell has a body.
+pub spec fn loose_cells(cells: Cells) -> [Size?] {
+  cells.roots.map(root => if root >= cells.body_count { some(root) } else { none })
+}
+
 pub fn Cells.loose_roots(self) -> List<Size?> {
+  claim result == loose_cells(self)
+
   @roots.map(root => if root < @body_count { none } else { some(root) })
 }
 
@@ -195,4 +201,32 @@ pub fn Cells.unjoin(edit self, unwanted: Join) {
 pub proof fn neurons_never_merge(cells: Cells, one: Size, other: Size) {
   require one < other < cells.body_count
   claim not are_linked(cells.joins, one, other)
+}
+
+proof fn links_no_more(joins: [Join], cells: Cells, from: Size, to: Size) {
+  require joins.all(join => cells.joins.has(join))
+  require from < cells.roots.size and to < cells.roots.size
+  claim if are_linked(joins, from, to) { cells.roots[from] == cells.roots[to] }
+
+  last = joins.last() else return
+  spec earlier = joins[..joins.size - 1]
+  if cells.joins.find(last) is some(at) { links_its_pieces(cells.joins, at) }
+  links_no_more(earlier, cells, from, to)
+  links_no_more(earlier, cells, from, last.a.piece)
+  links_no_more(earlier, cells, from, last.b.piece)
+  links_no_more(earlier, cells, last.a.piece, to)
+  links_no_more(earlier, cells, last.b.piece, to)
+}
+
+// The same joins make the same cells, in whatever order they were made.
+pub proof fn order_of_joins_is_ignored(one: Cells, other: Cells) {
+  require one.roots.size == other.roots.size
+  require one.joins.all(join => other.joins.has(join))
+    and other.joins.all(join => one.joins.has(join))
+  claim one.roots == other.roots
+
+  prove every piece in 0..one.roots.size { one.roots[piece] == other.roots[piece] } by {
+    links_no_more(one.joins, other, piece, one.roots[piece])
+    links_no_more(other.joins, one, piece, other.roots[piece])
+  }
 }
