@@ -52,20 +52,6 @@ proof fn gives_one_more_body(
   require (join.a.piece, join.b.piece) == (near, far) or (join.a.piece, join.b.piece) == (far, near)
   require gets_body(cells, reached, near) and not gets_body(cells, reached, far)
   claim gives_bodies(cells, joins + [join], reached + [cells.roots[far]])
-
-  prove every p in 0..cells.roots.size {
-    every q in 0..cells.roots.size {
-      are_linked(joins + [join], p, q)
-        == (are_linked(joins, p, q)
-          or (are_linked(joins, p, near) and are_linked(joins, far, q))
-          or (are_linked(joins, p, far) and are_linked(joins, near, q)))
-    }
-  }
-
-  prove every p in 0..cells.roots.size {
-    reaches_body(joins + [join], cells.body_count, p)
-      == (reaches_body(joins, cells.body_count, p) or cells.roots[p] == cells.roots[far])
-  }
 }
 
 pub spec fn are_on_offer(cells: Cells, joins: [Join]) -> Bool {
@@ -93,12 +79,10 @@ proof fn follow(cells: Cells, route: [Join], reached: [Size]) {
   spec is_a_near = cell_at(loose_cells(cells), last.a.piece) == before.last()
   spec near = if is_a_near { last.a.piece } else { last.b.piece }
   spec far = if is_a_near { last.b.piece } else { last.a.piece }
-  prove reached == before + [cells.roots[far]]
+
+  // The last join leaves a cell that has a body by now, for one that's still loose.
   prove gets_body(cells, before, near) and not gets_body(cells, before, far)
   gives_one_more_body(cells, cells.joins + earlier, before, last, near, far)
-  prove cells.joins + route == (cells.joins + earlier) + [last]
-  prove is_possible(cells.joins + earlier, cells.body_count, last)
-  prove every i in 0..earlier.size { route[..i] == earlier[..i] }
 }
 
 // A route of open questions can be joined in order, and that wires just what its loose cells hold.

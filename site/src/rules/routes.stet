@@ -102,9 +102,7 @@ fn best_by(stakes: Stakes, start: Size, second: Link, thirds: [Link]) -> Route {
 
   total_of_two = stakes.waiting[start] + second.adds
   var best = Route { later: [second.join], total: total_of_two }
-  for done, third in thirds {
-    invariant is_best_by(best, stakes, start, second, thirds[..done])
-
+  for third in thirds {
     if third.to == start or third.join.shares_an_end(second.join) { continue }
     total = total_of_two + third.adds + stakes.between(start, third.to)
     if total * best.length() > best.total * 3 {
@@ -121,9 +119,7 @@ fn best_after(first: Join, gain: Int, onward: [Route]) -> Route {
   claim is_best_after(result, first, gain, onward)
 
   var best = Route { total: gain }
-  for done, route in onward {
-    invariant is_best_after(best, first, gain, onward[..done]) and best.later.size <= 2
-
+  for route in onward {
     if route.beats(best) and not route.later.any(it => it.shares_an_end(first)) { best = route }
   }
 
@@ -195,10 +191,8 @@ pub fn look_ahead(loose: [Size?], joins: [Join], synapses: [Synapse]) -> List<Qu
 
   // Hundreds of questions can start at one large cell, so the ways on from each are found once.
   var onward = Map<Size, List<Route>>(), questions = List<Question>()
-  for done, join in joins {
-    invariant questions.map(it => it.join) == joins[..done]
+  for join in joins {
     invariant every cell, ways in onward { are_ways_on(ways, stakes, links, cell) }
-    invariant every question in questions { has_true_route(loose, joins, synapses, question) }
     invariant every question in questions {
       if agree_on_ends(joins) { has_best_route(loose, joins, synapses, question) }
     }

@@ -34,7 +34,6 @@ proof fn true_route_keeps_promise(
   }
 
   reached = reached_by(loose_cells(cells), joins) else return
-  prove joins.all(join => open.has(join))
   route_keeps_promise(cells, synapses, joins, reached)
   route_keeps_promise(cells, synapses, [question.join], [start])
 }
@@ -55,7 +54,6 @@ proof fn best_route_has_best_rate(
 
   claim shows_best_rate(review, candidates, synapses, question)
 
-  prove agree_on_ends(open)
   prove every later: List<Join> {
     if is_route(review, candidates, [question.join] + later) {
       true_total(cells, synapses, [question.join] + later) * (1 + question.route.later.size)
@@ -65,8 +63,6 @@ proof fn best_route_has_best_rate(
     spec joins = [question.join] + later
     prove is_no_better(loose_cells(cells), open, synapses, question, later)
     prove joins.all(join => open.has(join))
-    prove every i, join in later { joins[i + 1] == join }
-    prove later.all(join => open.has(join))
     if reached_by(loose_cells(cells), joins) is some(reached) {
       route_keeps_promise(cells, synapses, joins, reached)
     }

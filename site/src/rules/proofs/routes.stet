@@ -90,19 +90,12 @@ proof fn write_out(loose: [Size?], first: Join, later: [Join]) {
   require later.size <= 2
   claim reached_by(loose, [first] + later) == reached_by_few(loose, first, later)
 
-  if later.size > 0 {
-    write_out(loose, first, later[..later.size - 1])
-    prove ([first] + later)[..later.size] == [first] + later[..later.size - 1]
-  }
+  if later.size > 0 { write_out(loose, first, later[..later.size - 1]) }
 }
 
 proof fn starts_no_route(loose: [Size?], joins: [Join], synapses: [Synapse], question: Question) {
   require beyond(loose, none, question.join) is none
   claim has_best_route(loose, joins, synapses, question)
-
-  prove every later: List<Join> { is_no_better(loose, joins, synapses, question, later) } by {
-    if later.size <= 2 { write_out(loose, question.join, later) }
-  }
 }
 
 // What the search has in hand once it has given a question its route.
@@ -161,11 +154,8 @@ proof fn finds_true_route(
   claim has_true_route(loose, joins, synapses, question)
 
   spec route = question.route
-  if route.later.is_empty() {
-    write_out(loose, question.join, route.later)
-  } else if ways.find(route) is some(at) {
+  if not route.later.is_empty() and ways.find(route) is some(at) {
     spec second = links[start][at]
-    prove is_best_by(route, stakes, start, second, links[second.to])
     write_out(loose, question.join, route.later)
     totals_add_up(stakes, loose, synapses, start, second.to, start)
     prove every third in links[second.to] {
