@@ -38,7 +38,8 @@ that can't be read gets a warning too, until the next save sets it aside as "not
   a loose cell, and each later one joins the loose cell just reached to a further one. No end or
   loose cell is used twice.
 - A route's *total* is the synapses that joining all of it would newly wire, including those between
-  its own pieces. Its *rate* is the total divided by its number of questions, and is compared exactly.
+  its own pieces. Its *rate* is the total divided by its number of questions. Rates are compared
+  exactly.
 - A question's *best route* is the one with the highest rate that starts with it. Of equals it's the
   shortest, and then the shuffled order of the second question decides, and then of the third. A
   question between two loose cells starts no route, and has rate 0.
@@ -46,6 +47,8 @@ that can't be read gets a warning too, until the next save sets it aside as "not
   first, and then the shuffled order decides. How likely a join looks plays no part.
 - A row reads "+166", or "+231 in 2" if its best route is longer than one question. Its bar follows
   the rate, and ▲ and ▼ give the last change in the rate, rounded up.
+- Ends and Piece draw the route in green, even where its piece is also a rival. Brain colors by
+  cell, and rings only the question's own gap.
 - An answer, the orange preview and the news are about the one question, and not its route.
 
 Three things must always hold:
@@ -91,9 +94,14 @@ These are **proved**, for any pieces, candidates and verdicts. The files are in 
   have no verdict and can be joined. Undoing a verdict, however old, keeps all the others in order
   and closes no open question. Undoing a verdict that was just given reopens exactly what it closed.
   (rules/review.stet, rules/queue.stet)
-- **The biggest change is first.** Each question's figure is the number of synapses that its join
-  would newly wire, and the queue runs from the largest down. Its rivals are just the other
-  questions that want one of its ends. (rules/queue.stet)
+- **A route never promises what you can't have.** Its questions are all in the queue, each is still
+  possible once those before it are joined, and joining them wires exactly its total. The figure for
+  a question's own join is right too. (rules/queue.stet)
+- **The highest rate is first.** No route has a higher rate than the one given for its first
+  question. No question stands above one with a higher rate, or with the same rate and a join that
+  wires more. Its rivals are just the other questions that want one of its ends. (rules/queue.stet)
+- **The order and the routes depend only on the specimen and the verdicts that stand,** and not on
+  the order that those were given in, or on what was undone. (rules/queue.stet)
 - **Each candidate is in just one of Queue, Ruled out and Verdicts,** and is there once. Ruled out
   holds just those that have no verdict and can't be joined, each with a true reason. Verdicts has
   every verdict with its answer, the newest first. (history.stet)
@@ -110,7 +118,8 @@ Where the proofs stop:
   range is **checked at run time**.
 - The proofs of the three lists and of a reload suppose that no two candidates have the same ends.
   A reload's also supposes that each verdict is on a candidate, and that the specimen is grown again
-  just as it was. Those are only tested.
+  just as it was. The proof that no route is better supposes that candidates agree on which piece
+  each end is on. Those are only tested.
 - Apart from the yes before erasing, they're about functions. That the page calls them with the
   right values, saves after each change, drops verdicts in no other way and draws their answers is
   only tested.
@@ -122,8 +131,10 @@ The rest is **only tested**:
   themselves, on generated specimens.
 - That saved verdicts keep their meaning. Digests pin the ends, candidates and synapses of five
   specimens, and a page test opens a notebook as the first version wrote it.
-- The evidence, the answer key, the order of ties, what questions are called, and which join is
-  previewed.
+- Which of two equal routes is shown, and the shuffled order of equal questions. The queue is
+  compared with a model that tries every route, on small crowded specimens and on a real one in
+  which 501 loose pieces are joined into one (rules/queue.tests).
+- The evidence, the answer key, what questions are called, and which join is previewed.
 - That verdicts outlast a browser that's killed (test/killed_browser.py).
 - Two tabs. Unless its own last save failed, a tab takes in what another has saved before it gives
   or undoes a verdict.
@@ -131,14 +142,18 @@ The rest is **only tested**:
   saved, or else a warning (warnings.tests).
 - What the page shows. Two long sessions (long_sessions.tests) mix joins, rejections, picks, undos
   of old verdicts and reloads. After each of their 108 steps, they compare the table, the totals,
-  the question, its preview, some rows of each list and the saved text with a slow model of the
-  rules (model.tests). Other page tests read back the diagram and points of the picture.
+  the question, its route and preview, some rows of each list and the saved text with a slow
+  model of the rules (model.tests). Other page tests read back the diagram and points of the
+  picture.
+
+Speed is only measured by hand. In Chromium on a desktop, a verdict shows in about 40 to 100 ms,
+even with 1,200 loose pieces joined into one. Looking ahead takes up to about 20 ms of that.
 
 ## The code
 
 | In site/src | |
 |-|-|
-| rules/ | Cells, verdicts, the wiring table and the queue, with their claims |
+| rules/ | Cells, verdicts, the wiring table, routes and the queue, with their claims |
 | tissue/ | Growing a specimen, breaking it, and choosing its candidates |
 | picture/ | The camera, the scenes and the canvas painter |
 | history.stet, notebook.stet | The Verdicts and Ruled out lists, and what's saved, with their claims |
