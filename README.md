@@ -23,8 +23,9 @@ Chromium. It needs no server, and Node 22.15 or later to build.
   sure (N). You can also pick any question in the queue, one of its rivals, or one that it leads to.
 - **Watch the wiring.** The table and the diagram mark in orange what the join would change. Click a
   number to see that connection in 3D. List has the same figures to sort, search or download.
-- **Change your mind.** Undo (U) takes back the last verdict, and Verdicts takes back any one.
-  "Check my work", there, compares them with the cells as they were grown.
+- **Change your mind.** Undo (U) takes back the last verdict. In Verdicts, you can take back any
+  one, or press its answer to change it. "Check my work", there, compares them with the cells as
+  they were grown.
 
 Verdicts are saved in the browser, for each of 9,999 specimens, and outlast a crash. All tabs show
 the same specimen. If another tab has just settled the question that you answer, its verdict stands,
@@ -58,6 +59,29 @@ Three things must always hold:
    above one with a higher rate.
 3. The order and the routes depend only on the specimen and the verdicts that stand, whatever was
    undone or reloaded.
+
+## Changing an answer
+
+- A changed verdict keeps its place, and is saved like any other. The question on show becomes the
+  top of the queue, but nothing scrolls, even on a phone. Choosing the same answer does nothing.
+- Undo (U) takes back the newest verdict in the list, and doesn't reverse a change.
+- Each row is titled by the joins below it in the list, so later titles follow a change.
+
+Two things must always hold:
+
+1. Changing one verdict never changes, moves or removes another.
+2. Changing a verdict and changing it straight back leaves the wiring, the queue's order and the
+   verdicts as they were.
+
+The ticket left these open:
+
+- **A change to Join is refused if the other joins, older or newer, make it impossible.** It would
+  have to remove one of them, or break a cell's rules. The row's menu and the news give the reason.
+- **A Reject or Not sure stays, though an older verdict is changed to a join that rules its question
+  out.** If its title would then read "KC1 + KC3" or "KC1 + KC1", it names the pieces as Ruled out
+  does: "KC3 + KC1 (piece 1057)".
+- While a row's menu is open, it has the keys. Once it's closed, J, R and N answer the question on
+  show again.
 
 ## What the brief left open
 
