@@ -35,6 +35,11 @@ pub fn possible(specimen: Specimen, joins: [Join]) -> List<Join> {
   })
 }
 
+// Whether a verdict on this question can be changed to Join, and leave all the other joins.
+pub fn can_become_join(specimen: Specimen, joins: [Join], join: Join) -> Bool {
+  possible(specimen, joins.filter(other => other != join)).has(join)
+}
+
 // A row of the queue. `route` is the best one that starts with `join`, and includes it.
 pub data Row { join: Join, gain: Int, route: List<Join>, total: Int }
 

@@ -2,7 +2,9 @@ import random
 import ./tissue/specimen { generate }
 
 // The proof of a reload supposes that no two candidates have the same ends. This supposes nothing.
-test "a real specimen's verdicts come back from their text, after undos too" (seed: u16) {
+test "a real specimen's verdicts come back from their text, after undos and changes too" (
+  seed: u16,
+) {
   specimen = generate(seed)
   var rng = random.new(seed), review = Review(specimen.piece_count, neurons.size)
   for _ in 0..3 {
@@ -11,6 +13,9 @@ test "a real specimen's verdicts come back from their text, after undos too" (se
     }
 
     for join in rng.sample(review.verdicts.keys(), 3) { review.undo(join) }
+    for join in rng.sample(review.verdicts.keys(), 10) {
+      review.change(join, Answer.all[rng.below(3)])
+    }
   }
 
   restored = restore(specimen, json.decode<List<Entry>>(json.encode(entries_of(review))))

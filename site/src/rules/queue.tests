@@ -117,6 +117,34 @@ test "through any verdicts and undos, the queue is the model's, and its routes c
   }
 }
 
+test "any change follows the model, and changing it straight back restores everything" (seed: u32) {
+  var rng = random.new(seed), review = Review(24, model.body_count)
+  specimen = crowded_specimen(edit rng)
+  for join in specimen.candidates {
+    if rng.chance(0.5) { review.decide(join, Answer.all[rng.below(3)]) }
+  }
+
+  given = review.verdicts.keys()
+  var answers = review.verdicts.values()
+  for _ in 0..given.size {
+    (at, answer) = (rng.below(given.size), Answer.all[rng.below(3)])
+    before = copy review
+    is_allowed = answer != :join or model.can_become_join(specimen, before.cells.joins, given[at])
+    expect review.change(given[at], answer) == is_allowed
+
+    var back = copy review
+    expect back.change(given[at], answers[at])
+    expect back.verdicts.entry_list() == before.verdicts.entry_list()
+    expect back.cells.roots == before.cells.roots
+    expect rows_of(specimen, back) == rows_of(specimen, before)
+
+    if is_allowed { answers[at] = answer }
+    expect review.verdicts.keys() == given and review.verdicts.values() == answers
+    joins = given.filter(join => review.verdicts.get(join) == :join)
+    expect rows_of(specimen, review) == model.queue(specimen, joins, dismissed: given)
+  }
+}
+
 test "answering specimen 1 by the key wires 90% in 887 verdicts" {
   set_time_limit(5m)
   specimen = generate(1)

@@ -1,5 +1,5 @@
 // A researcher's verdicts, and the cells that follow from them.
-import ./cells { Cells, Join, is_possible, stays_possible }
+import ./cells { Cells, Join, Obstacle, is_possible, stays_possible }
 
 pub type Answer = join | reject | unsure
 pub type Verdict = MapEntry<Join, Answer>
@@ -9,11 +9,13 @@ pub spec fn joins_in(verdicts: [Verdict]) -> [Join] {
   verdicts.filter(it => it.value == :join).map(it => it.key)
 }
 
-// Whether these verdicts could be given afresh in this order, with none ruled out before its turn.
+// Whether the joins among these verdicts could be made afresh in this order. Any other verdict can
+// stand anywhere, since an older one may have been changed to a join that rules its question out.
 pub spec fn can_be_replayed(verdicts: [Verdict], body_count: Int) -> Bool {
   last = verdicts.last() else return true
   earlier = verdicts[..verdicts.size - 1]
-  can_be_replayed(earlier, body_count) and is_possible(joins_in(earlier), body_count, last.key)
+  can_be_replayed(earlier, body_count)
+    and (last.value != :join or is_possible(joins_in(earlier), body_count, last.key))
 }
 
 pub type Review {
@@ -24,7 +26,7 @@ pub type Review {
   // The cells have just those joins that the researcher has accepted and not undone.
   claim every join: Join { @cells.joins.has(join) == (@verdicts.get(join) == :join) }
   claim @cells.joins == joins_in(@verdicts.entry_list())
-  // Whatever has been undone, the verdicts that are left can be given again. A reload does that.
+  // Whatever has been undone or changed, the verdicts can be given again. A reload does that.
   claim can_be_replayed(@verdicts.entry_list(), @cells.body_count)
 
 pub fn Review.new(piece_count: Size, body_count: Size) -> Review {
@@ -61,12 +63,26 @@ pub fn Review.decide(edit self, join: Join, answer: Answer) -> ignorable Bool {
   claim @cells.roots.size == old @cells.roots.size and @cells.body_count == old @cells.body_count
 
   if not @is_open(join) { return false }
-  if answer == :join { @cells.join(join) }
-  @verdicts[join] = answer
+  @record(join, answer)
   true
 }
 
-// Gives these verdicts in order, and leaves out any whose question isn't open by its turn.
+// Unlike `decide`, this takes a Reject or a Not sure on a question that's ruled out.
+fn Review.record(edit self, join: Join, answer: Answer) {
+  if @verdicts.has(join) or @obstacle_to(join, answer) is not none { return }
+  if answer == :join { @cells.join(join) }
+  @verdicts[join] = answer
+}
+
+// Why this question can't have this answer, beside the other verdicts. Only a new join can clash.
+pub fn Review.obstacle_to(self, join: Join, answer: Answer) -> Obstacle? {
+  claim result
+    == if answer == :join and not @cells.joins.has(join) { @cells.obstacle(join) } else { none }
+
+  if answer == :join and @verdicts.get(join) != :join { @cells.obstacle(join) } else { none }
+}
+
+// Gives these verdicts in order, and leaves out repeats and any join that's impossible by its turn.
 pub fn Review.replay(piece_count: Size, body_count: Size, verdicts: [Verdict]) -> Review {
   claim result.cells.roots.size == piece_count and result.cells.body_count == body_count
   claim every kept in result.verdicts.entry_list() { verdicts.has(kept) }
@@ -82,7 +98,7 @@ pub fn Review.replay(piece_count: Size, body_count: Size, verdicts: [Verdict]) -
       review.verdicts.entry_list() == verdicts[..done]
     }
 
-    review.decide(verdict.key, verdict.value)
+    review.record(verdict.key, verdict.value)
   }
 
   review
@@ -114,8 +130,43 @@ proof fn replays_without(verdicts: [Verdict], body_count: Int, unwanted: Join) {
   if verdicts.last() is some(last) {
     spec earlier = verdicts[..verdicts.size - 1]
     replays_without(earlier, body_count, unwanted)
-    stays_possible(joins_in(earlier), body_count, unwanted, last.key)
+    if last.value == :join {
+      stays_possible(joins_in(earlier), body_count, unwanted, last.key)
+    }
   }
+}
+
+spec fn with_answer(verdicts: [Verdict], join: Join, answer: Answer) -> [Verdict] {
+  verdicts.map(it => if it.key == join { Verdict { key: join, value: answer } } else { it })
+}
+
+// Gives a verdict another answer, in the same place. Returns false, and does nothing, if there's no
+// such verdict, or if the other joins make this one impossible.
+pub fn Review.change(edit self, join: Join, answer: Answer) -> ignorable Bool {
+  claim result
+    == ((old @verdicts).has(join)
+      and (answer != :join
+        or (old @verdicts).get(join) == :join
+        or is_possible(old @cells.joins, old @cells.body_count, join)))
+  claim if result {
+    @verdicts.entry_list() == with_answer((old @verdicts).entry_list(), join, answer)
+  } else {
+    identical(self, old self)
+  }
+
+  // No other verdict is changed, moved or removed.
+  claim @verdicts.keys() == (old @verdicts).keys()
+  claim every other: Join {
+    other == join or @verdicts.get(other) == (old @verdicts).get(other)
+  }
+
+  claim @cells.roots.size == old @cells.roots.size and @cells.body_count == old @cells.body_count
+
+  if not @verdicts.has(join) or @obstacle_to(join, answer) is not none { return false }
+  changed =
+    @verdicts.map((key, value) => Verdict { key, value: if key == join { answer } else { value } })
+  self = Review.replay(@cells.roots.size, @cells.body_count, changed)
+  true
 }
 
 // These two are only here for the lemmas below.
