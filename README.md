@@ -80,8 +80,8 @@ The ticket left these open:
 - **A Reject or Not sure stays, though an older verdict is changed to a join that rules its question
   out.** If its title would then read "KC1 + KC3" or "KC1 + KC1", it names the pieces as Ruled out
   does: "KC3 + KC1 (piece 1057)".
-- While a row's menu is open, it has the keys. Once it's closed, J, R and N answer the question on
-  show again.
+- J, R and N don't answer the question on show while a row's menu is open, or while its button has
+  been reached by Tab. After a change by mouse or touch, they work as usual.
 
 ## What the brief left open
 

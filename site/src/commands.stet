@@ -1,5 +1,5 @@
 // The keyboard's shortcuts.
-import widgets/shortcuts { Command, Listener }
+import widgets/shortcuts { Command, Listener, keys_of }
 import ./picture/framing { Framing }
 import ./rules/review { Answer }
 
@@ -23,4 +23,8 @@ var listener = Listener()
 // repeats do nothing.
 pub fn action_for(event: KeyEvent) -> Action? {
   if event.repeat { none } else { @listener.press(event, commands) }
+}
+
+pub fn is_answer_key(event: KeyEvent) -> Bool {
+  commands.any(it => it.id is :answer(_) and it.keys == keys_of(event))
 }

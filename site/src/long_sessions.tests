@@ -225,7 +225,7 @@ fn take_step(tab: BrowserTab, edit expected: Expected, step: Step, edit rng: Rng
       if expected.verdicts.is_empty() { return }
       age = rng.below(expected.verdicts.size)
       open_pile(tab, :verdicts)
-      tab.click(css("{row(tab, :verdicts, age)} button"))
+      tab.click(css("{row(tab, :verdicts, age)} [aria-label^=Undo]"))
       expected.picked = expected.verdicts.remove(expected.verdicts.size - 1 - age).join
       expected.requeue()
     }

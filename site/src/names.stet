@@ -1,5 +1,6 @@
-// What the page calls a cell or a join.
-import ./rules/cells { Cells, Join }
+// What the page calls a cell, a join, an answer or an obstacle.
+import ./rules/cells { Cells, Join, Obstacle }
+import ./rules/review { Answer }
 import ./tissue/anatomy { neurons }
 
 // A cell with a body has that neuron's name. A loose one is named for the first of its pieces.
@@ -35,4 +36,16 @@ pub fn full_title_of(cells: Cells, join: Join) -> Text {
 fn full_name_of(cells: Cells, piece: Size) -> Text {
   if piece < cells.body_count { return name_of(cells, piece) }
   if cells.has_body(piece) { "{name_of(cells, piece)} (piece {piece})" } else { "piece {piece}" }
+}
+
+pub table label_of(answer: Answer) -> Str {
+  :join   => "Join"
+  :reject => "Reject"
+  :unsure => "Not sure"
+}
+
+pub table reason_for(obstacle: Obstacle) -> Str {
+  :end_taken   => "One of its ends is already joined"
+  :closes_loop => "It would make a loop"
+  :two_bodies  => "It would link two cell bodies"
 }

@@ -1,4 +1,6 @@
-// The sentences that say what a verdict or an undo has just done, and what's wrong with saving.
+// The sentences that say what was just done to the verdicts, and what's wrong with saving.
+import ./names { label_of, reason_for }
+import ./rules/cells { Obstacle }
 import ./rules/review { Answer }
 
 // How many synapses were wired or came loose, and how many other questions left or returned.
@@ -27,6 +29,20 @@ pub fn of_undoing(answer: Answer, is_open_again: Bool, effect: Effect) -> Text {
   "Undid the verdict, but a later join rules that question out."
 }
 
+pub fn of_change(before: Answer, answer: Answer, effect: Effect) -> Text {
+  changed = "Changed to {label_of(answer)}"
+  if answer == :join { return "{changed}: {effect.describe("wired", "ruled out")}." }
+  if before == :join {
+    return "{changed}: {effect.describe("loose again", "back")}."
+  }
+
+  "{changed}."
+}
+
+pub fn of_refusal(obstacle: Obstacle) -> Text {
+  "Can’t change to Join: {reason_for(obstacle).lower_ascii()}."
+}
+
 pub fn of_sparing(count: Int) -> Text {
   "Erased those verdicts, but kept {count} that another tab has given since."
 }
@@ -39,3 +55,9 @@ fn Effect.describe(self, synapse_fate: Str, question_fate: Str) -> Text {
 
 expect of_verdict(:join, "LN", "piece 20", Effect { synapses: 1, questions: 0 })
   == "Joined piece 20 to LN: 1 synapse wired."
+
+expect of_change(:reject, :join, Effect { synapses: 1, questions: 1 })
+  == "Changed to Join: 1 synapse wired, 1 other question ruled out."
+
+expect of_change(:join, :unsure, Effect { synapses: 0, questions: 0 })
+  == "Changed to Not sure: 0 synapses loose again."

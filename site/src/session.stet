@@ -109,6 +109,20 @@ pub fn undo_last() {
   if @review.verdicts.keys().last() is some(join) { undo(join) }
 }
 
+// Gives any verdict another answer, where it stands.
+pub fn change_answer(join: Join, answer: Answer) {
+  before = copy (@review.verdicts.get(join) else return)
+  if answer == before or not catch_up(it => it.verdicts.get(join) == before) { return }
+  if @review.obstacle_to(join, answer) is some(obstacle) {
+    @latest_news = news.of_refusal(obstacle)
+    return
+  }
+
+  effect = amend(it => it.change(join, answer))
+  choose(none)
+  @latest_news = news.of_change(before, answer, effect)
+}
+
 // A click can come before word of another tab's save, which saving would then write over. This
 // takes in any such save, and returns whether what was clicked still applies.
 fn catch_up(applies_to: fn(Review) -> Bool) -> Bool {

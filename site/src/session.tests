@@ -144,6 +144,44 @@ test "an undo that another tab has made already takes back nothing more" {
   expect_verdicts(tab, ["KC1 + piece 1057", "Joined"])
 }
 
+fn change_oldest(tab: BrowserTab, label: Str) {
+  tab.click(css(".piles span", text: "Verdicts"))
+  tab.click(css("[aria-label$='change KC1 + piece 1057']"))
+  tab.click(role(:menuitemradio, label))
+}
+
+test "a change doesn't write over a verdict that its tab hadn't heard of" {
+  set_time_limit(120s)
+  tab = open_tab("/")
+  tab.click("Join")
+  save_unheard(tab, 4, `{"a": 3519, "b": 3520, "answer": "join"}, ` + other_tabs_join)
+  change_oldest(tab, "Reject")
+  expect tab.has_text(css(".news"), "Changed to Reject: 166 synapses loose again")
+  expect_verdicts(tab, ["KC3 + piece 1318", "Joined", "KC1 + piece 1057", "Rejected"])
+}
+
+test "a change gives way to another tab's change, undo or rival join" {
+  set_time_limit(120s)
+  rejected = `{"a": 3519, "b": 3520, "answer": "reject"}`
+  cases: List<(Text, Text, List<Text>)> = [
+    (rejected.replace("reject", "unsure"), news.overtaken, ["Not sure"]),
+    ("", news.overtaken, []),
+    (
+      rejected + `, {"a": 3520, "b": 4442, "answer": "join"}`,
+      "Can’t change to Join: one of its ends is already joined.",
+      ["Joined", "Rejected"],
+    ),
+  ]
+  for (entries, expected_news, outcomes) in cases {
+    tab = open_tab("/", browser: "with {entries.size}")
+    tab.click("Reject")
+    save_unheard(tab, 4, entries)
+    change_oldest(tab, "Join")
+    expect tab.texts(css(".news")) == [expected_news]
+    expect tab.texts(css("#verdicts .outcome")) == outcomes
+  }
+}
+
 test "an answer isn't given to a specimen that another tab has just opened" {
   set_time_limit(120s)
   tab = open_tab("/")

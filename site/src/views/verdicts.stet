@@ -1,8 +1,9 @@
 // The verdicts so far, and the questions that they have ruled out.
 import icons { Icon }
+import widgets/menus
+import ../commands { is_answer_key }
 import ../history { PastVerdict, past_verdicts }
-import ../names { full_title_of }
-import ../rules/cells { Obstacle }
+import ../names { full_title_of, label_of, reason_for }
 import ../rules/review { Answer }
 import ../session
 
@@ -21,12 +22,6 @@ table truth_of(answer: Answer, is_one_fiber: Bool) -> Str {
   :unsure | false => "they were two fibers"
 }
 
-table reason_for(obstacle: Obstacle) -> Str {
-  :end_taken   => "One of its ends is already joined"
-  :closes_loop => "It would make a loop"
-  :two_bodies  => "It would link two cell bodies"
-}
-
 // The specimen was made up, so the true cells are known. They're hidden until they're asked for.
 var shows_key = false
 
@@ -34,7 +29,7 @@ pub view Verdicts() {
   live past = past_verdicts(session.review)
 
   if @past.is_empty() {
-    <p class="hint">"Your verdicts will be listed here, and you can undo any of them."</p>
+    <p class="hint">"Your verdicts will be listed here, and you can change or undo any of them."</p>
   } else {
     <AnswerKey past={@past}/>
   }
@@ -59,7 +54,7 @@ view AnswerKey(past: [PastVerdict]) {
 view VerdictRow(verdict: PastVerdict) {
   <div>
     <span class="title">{verdict.title}</span>
-    <small class="outcome {verdict.answer.name}">{outcome_of(verdict.answer)}</small>
+    <AnswerMenu verdict={verdict}/>
     if @shows_key {
       <small class="truth" class.mistake={verdict.is_mistaken(session.specimen)}>
         {truth_of(verdict.answer, session.specimen.is_true(verdict.join))}
@@ -75,6 +70,40 @@ view VerdictRow(verdict: PastVerdict) {
   >
     <Icon name={icons.undo_2}/>
   </button>
+}
+
+// This isn't a select, which would take U and the page's other keys once it had the focus.
+view AnswerMenu(verdict: PastVerdict) {
+  // Whoever tabs here may think that J, R and N answer this row, so they're kept from the page. A
+  // click leaves the focus here too, but then they mean the question on show.
+  var was_clicked = false
+
+  <menus.Menu
+    class="answer"
+    aria-label="{outcome_of(verdict.answer)}: change {verdict.title}"
+    on.pointerdown={@was_clicked = true}
+    on.keyup={if event.key == "Tab" { @was_clicked = false }}
+    on.keydown={if not @was_clicked and is_answer_key(event) { event.stop_propagation() }}
+  >
+    view label() {
+      <small class="outcome {verdict.answer.name}">{outcome_of(verdict.answer)}</small>
+      <Icon name={icons.chevron_down}/>
+    }
+    for answer in Answer.all {
+      <menus.RadioItem
+        checked={answer == verdict.answer}
+        autofocus={answer == verdict.answer}
+        on.click={session.change_answer(verdict.join, answer)}
+      >
+        <span class="choice">
+          {label_of(answer)}
+          if session.review.obstacle_to(verdict.join, answer) is some(obstacle) {
+            " " <small class="obstacle">{reason_for(obstacle)}</small>
+          }
+        </span>
+      </menus.RadioItem>
+    }
+  </menus.Menu>
 }
 
 pub view RuledOutList() {

@@ -1,0 +1,172 @@
+// Changing an answer where it stands, on the cases that the owner worked out and some harder ones.
+import test_tabs { BrowserTab, css, open_tab, role }
+import ../pages { open_with }
+
+with test_tabs
+
+fn open_pile(tab: BrowserTab, label: Str) { tab.click(css(".piles span", text: label)) }
+fn pile_sizes(tab: BrowserTab) -> List<Text> { tab.texts(css(".piles b")) }
+fn wired(tab: BrowserTab) -> Text { tab.texts(css("#wired b"))[0] }
+fn news(tab: BrowserTab) -> Text { tab.texts(css(".news"))[0] }
+fn question(tab: BrowserTab) -> Text { tab.texts(css("#question"))[0] }
+fn titles(tab: BrowserTab) -> List<Text> { tab.texts(css("#verdicts .title")) }
+fn outcomes(tab: BrowserTab) -> List<Text> { tab.texts(css("#verdicts .outcome")) }
+fn menu_of(title: Str) -> Text { css("#verdicts [aria-label$=': change {title}']") }
+fn choice(label: Str) -> Text { role(:menuitemradio, label) }
+
+// Opens Verdicts on the first specimen, after answering its top questions with these keys.
+fn open_after_keys(keys: Str) -> BrowserTab {
+  tab = open_tab("/")
+  for key in keys.split(' ') { tab.press(key) }
+  open_pile(tab, "Verdicts")
+  tab
+}
+
+fn change(tab: BrowserTab, title: Str, label: Str) {
+  tab.click(menu_of(title))
+  tab.click(choice(label))
+}
+
+test "Not sure can be changed to Join" {
+  tab = open_after_keys("n")
+  expect wired(tab) == "310"
+  change(tab, "KC1 + piece 1057", "Join")
+  expect news(tab) == "Changed to Join: 166 synapses wired, 3 other questions ruled out."
+  expect wired(tab) == "476" and pile_sizes(tab) == ["5,372", "3", "1"]
+  expect question(tab) == "Does piece 1318 continue KC3?" and outcomes(tab) == ["Joined"]
+}
+
+test "Join can be changed to Reject, and choosing that again does nothing" {
+  set_time_limit(120s)
+  tab = open_after_keys("j")
+  for _ in 0..2 {
+    open_pile(tab, "Verdicts")
+    change(tab, "KC1 + piece 1057", "Reject")
+    expect news(tab) == "Changed to Reject: 166 synapses loose again, 3 other questions back."
+    expect wired(tab) == "310" and pile_sizes(tab) == ["5,375", "0", "1"]
+    open_pile(tab, "Queue")
+    expect tab.texts(css("#queue li"))[..2]
+      == ["KC3 + piece 1057 back +166", "MBO2 + piece 1057 back +166"]
+  }
+}
+
+test "a changed verdict keeps its place through a reload, and Undo takes back the newest" {
+  set_time_limit(120s)
+  tab = open_after_keys("j j j")
+  expect wired(tab) == "694"
+  change(tab, "KC3 + piece 1318", "Not sure")
+  expect news(tab) == "Changed to Not sure: 118 synapses loose again, 3 other questions back."
+  for _ in 0..2 {
+    expect titles(tab) == ["PN2 + piece 814", "KC3 + piece 1318", "KC1 + piece 1057"]
+    expect outcomes(tab) == ["Joined", "Not sure", "Joined"] and wired(tab) == "576"
+    tab.reload()
+    open_pile(tab, "Verdicts")
+  }
+
+  tab.click("Undo")
+  expect titles(tab) == ["KC3 + piece 1318", "KC1 + piece 1057"] and wired(tab) == "476"
+}
+
+test "Check my work follows a change" {
+  set_time_limit(120s)
+  tab = open_after_keys("j j j")
+  tab.click("Check my work")
+  expect tab.texts(css("#score")) == ["2 of 3 right"]
+  change(tab, "PN2 + piece 814", "Reject")
+  expect tab.texts(css("#score")) == ["3 of 3 right"] and wired(tab) == "594"
+  change(tab, "PN2 + piece 814", "Not sure")
+  expect tab.texts(css("#score")) == ["2 of 2 right"] and wired(tab) == "594"
+  expect news(tab) == "Changed to Not sure."
+}
+
+test "a later join stays when an older one is changed, and its title follows" {
+  set_time_limit(120s)
+  tab = open_with(`{"open": 1, "entries": []}`)
+  tab.click(css("#queue li[aria-posinset='8'] button"))
+  for _ in 0..2 { tab.press("j") }
+  open_pile(tab, "Verdicts")
+  expect titles(tab) == ["PN3 + piece 860", "PN3 + piece 792"] and wired(tab) == "506"
+
+  change(tab, "PN3 + piece 792", "Reject")
+  expect titles(tab) == ["piece 792 + piece 860", "PN3 + piece 792"]
+  expect outcomes(tab) == ["Joined", "Rejected"] and wired(tab) == "275"
+  open_pile(tab, "Queue")
+  expect tab.texts(css("#queue li"))[0] == "MBO1 + piece 792 back +231"
+
+  open_pile(tab, "Verdicts")
+  change(tab, "PN3 + piece 792", "Join")
+  expect news(tab) == "Changed to Join: 231 synapses wired, 6 other questions ruled out."
+  expect titles(tab) == ["PN3 + piece 860", "PN3 + piece 792"] and wired(tab) == "506"
+}
+
+test "a change goes to the top of the queue, from a picked question or a connection" {
+  set_time_limit(120s)
+  tab = open_after_keys("n")
+  open_pile(tab, "Queue")
+  tab.click(css("#queue .title", text: "MBO2 + piece 1057"))
+  open_pile(tab, "Verdicts")
+  change(tab, "KC1 + piece 1057", "Not sure")
+  expect question(tab) == "Does piece 1057 continue MBO2?"
+  change(tab, "KC1 + piece 1057", "Reject")
+  expect question(tab) == "Does piece 1057 continue KC3?" and news(tab) == "Changed to Reject."
+  tab.click("ORN1 → PN2: 15 synapses")
+  change(tab, "KC1 + piece 1057", "Join")
+  expect question(tab) == "Does piece 1318 continue KC3?"
+}
+
+test "a change to a join that's impossible is refused, and the menu and the news say why" {
+  set_time_limit(120s)
+  tab = open_after_keys("r j")
+  saved = tab.stored(:unsent, "notebook")
+  change(tab, "KC1 + piece 1057", "Join One of its ends is already joined")
+  expect news(tab) == "Can’t change to Join: one of its ends is already joined."
+  expect outcomes(tab) == ["Joined", "Rejected"] and tab.stored(:unsent, "notebook") == saved
+
+  change(tab, "KC3 + piece 1057", "Reject")
+  change(tab, "KC1 + piece 1057", "Join")
+  expect news(tab) == "Changed to Join: 166 synapses wired, 2 other questions ruled out."
+}
+
+test "a newer rejection outlasts a change that rules its question out, and a reload" {
+  set_time_limit(120s)
+  tab = open_after_keys("n r")
+  change(tab, "KC1 + piece 1057", "Join")
+  tab.reload()
+  open_pile(tab, "Verdicts")
+  expect outcomes(tab) == ["Rejected", "Joined"] and pile_sizes(tab) == ["5,372", "2", "2"]
+  change(tab, "KC1 + piece 1057", "Not sure")
+  expect titles(tab) == ["KC3 + piece 1057", "KC1 + piece 1057"]
+  expect outcomes(tab) == ["Rejected", "Not sure"] and pile_sizes(tab) == ["5,374", "0", "2"]
+}
+
+test "keys that are pressed on a row's menu don't answer the question on show, and U still undoes" {
+  set_time_limit(120s)
+  tab = open_after_keys("j r")
+  menu = menu_of("KC3 + piece 1318")
+  tab.press_in("Undo KC3 + piece 1318", "shift+tab")
+  for key in ["j", "r", "n", "enter"] { tab.press(key) }
+  expect tab.is_focused(choice("Reject")) and tab.is_checked(choice("Reject"))
+  for key in ["j", "r", "u", "escape"] { tab.press(key) }
+  expect outcomes(tab) == ["Rejected", "Joined"] and tab.is_focused(menu)
+
+  for key in ["enter", "n", "enter", "j"] { tab.press(key) }
+  expect outcomes(tab) == ["Not sure", "Joined"] and tab.is_focused(menu)
+  tab.press("u")
+  expect outcomes(tab) == ["Joined"]
+}
+
+test "after a change by mouse, the keys answer the question on show, until Tab comes back" {
+  set_time_limit(120s)
+  tab = open_after_keys("j")
+  change(tab, "KC1 + piece 1057", "Reject")
+  for key in ["n", "tab", "shift+tab", "j"] { tab.press(key) }
+  expect outcomes(tab) == ["Not sure", "Rejected"] and tab.is_focused(menu_of("KC1 + piece 1057"))
+}
+
+test "a double click on a choice doesn't reach the row beneath it" {
+  set_time_limit(120s)
+  tab = open_after_keys("j j j")
+  tab.click(menu_of("PN2 + piece 814"))
+  tab.double_click(choice("Reject"))
+  expect outcomes(tab) == ["Rejected", "Joined", "Joined"] and tab.count(role(:menu)) == 0
+}
