@@ -80,6 +80,8 @@ The ticket left these open:
 - **A Reject or Not sure stays, though an older verdict is changed to a join that rules its question
   out.** If its title would then read "KC1 + KC3" or "KC1 + KC1", it names the pieces as Ruled out
   does: "KC3 + KC1 (piece 1057)".
+- On a phone or a tablet, the wiring panel keeps its height from a change until the next verdict or
+  pick, so that the list stays put. A longer preview scrolls inside it meanwhile.
 - J, R and N don't answer the question on show while a row's menu is open, or while its button has
   been reached by Tab. After a change by mouse or touch, they work as usual.
 

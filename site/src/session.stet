@@ -45,6 +45,10 @@ var chosen: Join? = none
 // A connection that's being looked at. The question waits meanwhile, and can't be answered.
 pub var inspected: CellPair? = none
 
+// Whether the question on show came from a change in Verdicts, where the researcher is still at
+// work.
+pub var is_revising = false
+
 // Each question's rate before the last verdict, for showing how the queue has changed.
 pub var rates_before: Map<Join, Int>? = none
 
@@ -78,12 +82,15 @@ pub live counts_if_joined = {
 
 pub live connections = list_connections(@counts, @counts_if_joined)
 
-pub fn inspect(pair: CellPair?) { @inspected = pair }
+pub fn inspect(pair: CellPair?) {
+  @inspected = pair
+  @is_revising = false
+}
 
 // With none, this goes to the top of the queue.
 pub fn choose(join: Join?) {
   @chosen = join
-  @inspected = none
+  inspect(none)
 }
 
 pub fn decide(answer: Answer) {
@@ -120,6 +127,7 @@ pub fn change_answer(join: Join, answer: Answer) {
 
   effect = amend(it => it.change(join, answer))
   choose(none)
+  @is_revising = true
   @latest_news = news.of_change(before, answer, effect)
 }
 

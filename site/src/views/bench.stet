@@ -9,7 +9,7 @@ pub view Bench(on.another_specimen) {
   task come_into_view {
     restart on session.current?.join, session.inspected, viewer.framing
 
-    Window.scroll_into_view("bench")
+    if not session.is_revising { Window.scroll_into_view("bench") }
   }
 
   <section id="bench" class="bench" aria-label="Question">

@@ -1,6 +1,12 @@
 // Changing an answer where it stands, on the cases that the owner worked out and some harder ones.
-import test_tabs { BrowserTab, css, open_tab, role }
+import json
+import test_tabs { BoundingBox, BrowserTab, css, open_blank_tab, open_tab, role, wait }
+import ../model
+import ../notebook { Notebook, entries_of }
 import ../pages { open_with }
+import ../rules/queue { rank }
+import ../rules/review { Review }
+import ../tissue/specimen { generate }
 
 with test_tabs
 
@@ -169,4 +175,93 @@ test "a double click on a choice doesn't reach the row beneath it" {
   tab.click(menu_of("PN2 + piece 814"))
   tab.double_click(choice("Reject"))
   expect outcomes(tab) == ["Rejected", "Joined", "Joined"] and tab.count(role(:menu)) == 0
+}
+
+fn open_touch_screen(width: Int, height: Int) -> BrowserTab {
+  tab = open_blank_tab(browser: "{width} wide")
+  tab.add_touch_screen()
+  tab.resize(width, height)
+  tab.visit("/")
+  tab
+}
+
+// Shows the end of Verdicts on specimen 1, after 100 answers by the key.
+fn open_long_list(tab: BrowserTab) {
+  specimen = generate(1)
+  var review = Review(specimen.piece_count, model.body_count), notebook = Notebook { open: 1 }
+  for _ in 0..100 {
+    top = rank(review, specimen.candidates, specimen.synapses)[0].join
+    review.decide(top, if specimen.is_true(top) { :join } else { :reject })
+  }
+
+  notebook.keep(1, entries_of(review))
+  tab.store(:unsent, "notebook", json.encode(notebook), is_heard: false)
+  tab.reload()
+  expect wired(tab) == "1,830"
+  open_pile(tab, "Verdicts")
+  for _ in 0..2 {
+    tab.scroll_by(css(".scroller"), 0.0, 1_000_000.0)
+    wait(100ms)
+  }
+}
+
+fn expect_changed_in_place(tab: BrowserTab, was_at: BoundingBox, window_height: F64) {
+  wait(100ms)
+  row = "#verdicts li[aria-posinset='98']"
+  expect tab.texts(css("{row} .title, {row} .outcome")) == ["KC3 + piece 1264", "Not sure"]
+  expect wired(tab) == "1,645" and pile_sizes(tab)[2] == "100"
+  menu = menu_of("KC3 + piece 1264")
+  expect tab.is_focused(menu) and tab.bounding_box(menu) == was_at
+  expect tab.bounding_box(css(".scroller")).y <= was_at.y
+  expect 0.0 <= was_at.y and was_at.y + was_at.height <= window_height
+}
+
+test "far down a long list, the keyboard changes a row and stays on it" {
+  set_time_limit(120s)
+  tab = open_tab("/")
+  tab.resize(1280, 800)
+  open_long_list(tab)
+  tab.focus(css("#verdicts li[aria-posinset='100'] .answer"))
+  for _ in 0..4 { tab.press("shift+tab") }
+  was_at = tab.bounding_box(menu_of("KC3 + piece 1264"))
+  for key in ["enter", "down", "down", "enter"] { tab.press(key) }
+  expect_changed_in_place(tab, was_at, 800.0)
+}
+
+test "far down a long list on a phone, a touch changes a row and the page stays on it" {
+  set_time_limit(120s)
+  tab = open_touch_screen(375, 667)
+  open_long_list(tab)
+  tab.tap(menu_of("KC3 + piece 1264"))
+  was_at = tab.bounding_box(menu_of("KC3 + piece 1264"))
+  choices = tab.bounding_box(role(:menu))
+  expect choices.x + choices.width <= 375.0 and choices.y + choices.height <= 667.0
+  tab.tap(choice("Not sure"))
+  expect_changed_in_place(tab, was_at, 667.0)
+  expect not tab.overflows_horizontally(css("html"))
+    and not tab.overflows_horizontally(css(".scroller"))
+}
+
+test "on a small screen a row stays put though the preview changes, and Undo goes to the question" {
+  set_time_limit(120s)
+  for (width, height) in [(375, 667), (1024, 768)] {
+    tab = open_touch_screen(width, height)
+    for key in ["j", "j"] { tab.press(key) }
+    open_pile(tab, "Verdicts")
+    tab.scroll_by(css(".wiring"), 0.0, 5000.0)
+    menu = menu_of("KC1 + piece 1057")
+    var previews = List<F64>()
+    for label in ["Not sure", "Join"] {
+      tab.tap(menu)
+      was_at = tab.bounding_box(menu)
+      tab.tap(choice(label))
+      wait(100ms)
+      expect tab.bounding_box(menu) == was_at and tab.bounding_box(css("#question")).y < 0.0
+      previews.push(tab.bounding_box(css(".changes")).height)
+    }
+
+    expect previews[0] != previews[1]
+    tab.tap("Undo KC1 + piece 1057")
+    expect tab.bounding_box(css("#question")).y >= 0.0
+  }
 }

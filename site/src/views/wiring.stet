@@ -1,4 +1,5 @@
 // The wiring so far, and what the join in question would do to it.
+import browser
 import widgets/tabs
 import ./connection_list { ConnectionList }
 import ./diagram { Diagram }
@@ -13,8 +14,19 @@ table Form | label: Str {
 
 pub view Wiring() {
   var form = Form.grid
+  var height = 0.0
 
-  <section class="wiring" aria-label="Wiring">
+  fn watch(element: HTMLElement) {
+    ResizeObserver(_ => @height = element.get_bounding_client_rect().height).observe(element)
+  }
+
+  <section
+    class="wiring"
+    class.held={session.is_revising}
+    style.--last-height="{@height}px"
+    aria-label="Wiring"
+    on.mount={watch(element)}
+  >
     <header>
       <h2>"Which cells connect to which"</h2>
       <tabs.Tabs
