@@ -1,5 +1,5 @@
 // What the verdicts were, and what they have ruled out, for the page's lists.
-import ./names { title_of }
+import ./names { verdict_title_of }
 import ./rules/cells { Join, Obstacle, is_possible }
 import ./rules/queue { rank }
 import ./rules/review { Answer, Review, awaits_verdict }
@@ -9,7 +9,7 @@ import ./tissue/specimen { Specimen }
 pub data PastVerdict { join: Join, answer: Answer, title: Text }
 
 // The newest is first. A joined piece takes its cell's name, so the verdicts are given again in
-// order, and each is titled as its question was.
+// order, and each is titled by the joins before it.
 pub fn past_verdicts(review: Review) -> List<PastVerdict> {
   claim result.size == review.verdicts.size
   claim every age, verdict in result {
@@ -20,7 +20,7 @@ pub fn past_verdicts(review: Review) -> List<PastVerdict> {
   var replay = Review(review.cells.roots.size, review.cells.body_count)
   var past = List<PastVerdict>()
   for join, answer in review.verdicts {
-    past.push(PastVerdict { join, answer, title: title_of(replay.cells, join) })
+    past.push(PastVerdict { join, answer, title: verdict_title_of(replay.cells, join) })
     replay.decide(join, answer)
   }
 

@@ -9,6 +9,22 @@ test "verdicts keep the titles of their questions" {
     == ["ORN2 + piece 2", "ORN1 + piece 2", "piece 2 + piece 3"]
 }
 
+test "a title that a change would leave without a loose piece names its pieces in full" {
+  var review = Review(6, 2)
+  for join in [
+    between(0, 20), between(40, 50), between(10, 20), between(1, 21), between(41, 51),
+    between(20, 30),
+  ] {
+    review.decide(join, :reject)
+  }
+
+  for join in [between(0, 20), between(40, 50)] { review.change(join, :join) }
+  expect past_verdicts(review).reversed().map(it => it.title) == [
+    "ORN1 + piece 2", "piece 4 + piece 5", "ORN2 + ORN1 (piece 2)", "ORN1 + ORN1 (piece 2)",
+    "piece 4 + piece 5", "ORN1 + piece 3",
+  ]
+}
+
 test "each ruled out candidate has its reason" {
   var review = Review(4, 2)
   review.decide(between(20, 11), :reject)

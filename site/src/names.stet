@@ -33,6 +33,12 @@ pub fn full_title_of(cells: Cells, join: Join) -> Text {
   [join.a.piece, join.b.piece].sorted().map(piece => full_name_of(cells, piece)).join(" + ")
 }
 
+// Once an older verdict has been changed to a join, the plain title could be "KC1 + KC1".
+pub fn verdict_title_of(cells: Cells, join: Join) -> Text {
+  (a, b) = (cells.roots[join.a.piece], cells.roots[join.b.piece])
+  if a == b or max(a, b) < cells.body_count { full_title_of(cells, join) } else { title_of(cells, join) }
+}
+
 fn full_name_of(cells: Cells, piece: Size) -> Text {
   if piece < cells.body_count { return name_of(cells, piece) }
   if cells.has_body(piece) { "{name_of(cells, piece)} (piece {piece})" } else { "piece {piece}" }

@@ -140,6 +140,7 @@ test "a newer rejection outlasts a change that rules its question out, and a rel
   tab.reload()
   open_pile(tab, "Verdicts")
   expect outcomes(tab) == ["Rejected", "Joined"] and pile_sizes(tab) == ["5,372", "2", "2"]
+  expect titles(tab) == ["KC3 + KC1 (piece 1057)", "KC1 + piece 1057"]
   change(tab, "KC1 + piece 1057", "Not sure")
   expect titles(tab) == ["KC3 + piece 1057", "KC1 + piece 1057"]
   expect outcomes(tab) == ["Rejected", "Not sure"] and pile_sizes(tab) == ["5,374", "0", "2"]
