@@ -105,6 +105,13 @@ test "Help explains routes, their figure and their color" {
   expect tab.texts(css(".legend .further")) == ["Further pieces on its route, and their gaps"]
 }
 
+test "Help says how to change an answer" {
+  tab = open_tab("/")
+  tab.click("Help")
+  expect tab.is_visible("Changing an answer")
+  expect tab.has_text(css("dialog"), "press a row’s answer and choose another")
+}
+
 test "a phone shows the picture and the answers at once, with nothing cut off" {
   tab = open_tab("/")
   tab.resize(375, 667)

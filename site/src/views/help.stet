@@ -39,6 +39,10 @@ pub view HelpDialog(on.close) {
         <shortcuts.Sheet commands={commands}/>
       </div>
     </div>
+    <h3>"Changing an answer"</h3>
+    <p>
+      "Under Verdicts, press a row’s answer and choose another. The verdict keeps its place. Undo doesn’t reverse a change, so for that, choose the old answer again."
+    </p>
     <h3>"The cells"</h3>
     <ul class="kinds">
       for kind in Kind.all {
