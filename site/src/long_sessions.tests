@@ -1,4 +1,5 @@
-// Long mixes of verdicts, undos and reloads, with the page compared to the slow model at each step.
+// Long mixes of verdicts, changes, undos and reloads, with the page compared to the slow model at
+// each step.
 import json
 import random { Rng }
 import test_tabs { BrowserTab, css, open_blank_tab, wait }
@@ -19,7 +20,7 @@ data Expected {
   // The oldest is first.
   verdicts: List<Given>,
   queue: List<Row> = [],
-  // The queue before the last verdict or undo, which a reload forgets.
+  // The queue before the last verdict, change or undo, which a reload forgets.
   queue_before: List<Row> = [],
   picked: Join? = none,
 }
@@ -181,24 +182,44 @@ fn expect_verdicts(tab: BrowserTab, expected: Expected, edit rng: Rng) {
     Given { join, answer } = expected.verdicts[index]
     at = row(tab, :verdicts, age)
     expect tab.texts(css("{at} .title, {at} .outcome")) == [
-      model.title(expected.specimen, joins_among(expected.verdicts[..index]), join),
+      model.verdict_title(expected.specimen, joins_among(expected.verdicts[..index]), join),
       outcome_of(answer),
     ]
   }
 }
 
-type Step = answer(Answer) | pick_high | pick_anywhere | undo_last | undo_old | reload
+type Step = answer(Answer) | pick_high | pick_anywhere | undo_last | undo_old | change_old | reload
 
 // A round has every kind of step, and gives more verdicts than it takes back.
 const round: List<Step> = [
   :answer(:join), :answer(:join), :answer(:join), :answer(:join), :answer(:reject),
-  :answer(:unsure), :pick_high, :pick_anywhere, :undo_last, :undo_old, :undo_old, :reload,
+  :answer(:unsure), :pick_high, :pick_anywhere, :undo_last, :undo_old, :undo_old, :change_old,
+  :change_old, :reload,
 ]
 
 table key_for(answer: Answer) -> Str {
   :join   => "j"
   :reject => "r"
   :unsure => "n"
+}
+
+// Half of these are among the oldest few, which the most has been built on or ruled out since.
+fn change_old(tab: BrowserTab, edit expected: Expected, edit rng: Rng) {
+  count = expected.verdicts.size
+  index = rng.below(if rng.chance(0.5) { min(count, 80) } else { count })
+  given = copy expected.verdicts[index]
+  answer = Answer.all.filter(it => it != given.answer)[rng.below(2)]
+  open_pile(tab, :verdicts)
+  tab.click(css("{row(tab, :verdicts, count - 1 - index)} .answer"))
+  tab.click(css("[role=menuitemradio]:nth-of-type({Int(answer) + 1})"))
+
+  is_refused =
+    answer == :join and not model.can_become_join(expected.specimen, expected.joins(), given.join)
+  expect tab.has_text(css(".news"), if is_refused { "Can’t change to Join" } else { "Changed to" })
+  if is_refused { return }
+  expected.verdicts[index].answer = answer
+  expected.picked = none
+  expected.requeue()
 }
 
 fn take_step(tab: BrowserTab, edit expected: Expected, step: Step, edit rng: Rng) {
@@ -229,6 +250,7 @@ fn take_step(tab: BrowserTab, edit expected: Expected, step: Step, edit rng: Rng
       expected.picked = expected.verdicts.remove(expected.verdicts.size - 1 - age).join
       expected.requeue()
     }
+    :change_old => if not expected.verdicts.is_empty() { change_old(tab, edit expected, edit rng) }
     :reload => {
       tab.reload()
       (expected.picked, expected.queue_before) = (none, [])

@@ -147,3 +147,10 @@ pub fn title(specimen: Specimen, joins: [Join], join: Join) -> Text {
     .map(it => if it < body_count { neurons[it].name } else { "piece {it}" })
     .join(" + ")
 }
+
+// What Verdicts should call a question, given the joins that are older than its verdict.
+pub fn verdict_title(specimen: Specimen, joins: [Join], join: Join) -> Text {
+  plain = title(specimen, joins, join)
+  (left, right) = plain.cut_text(" + ")
+  if plain.contains("piece") and right != left { plain } else { full_title(specimen, joins, join) }
+}

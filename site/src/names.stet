@@ -36,7 +36,11 @@ pub fn full_title_of(cells: Cells, join: Join) -> Text {
 // Once an older verdict has been changed to a join, the plain title could be "KC1 + KC1".
 pub fn verdict_title_of(cells: Cells, join: Join) -> Text {
   (a, b) = (cells.roots[join.a.piece], cells.roots[join.b.piece])
-  if a == b or max(a, b) < cells.body_count { full_title_of(cells, join) } else { title_of(cells, join) }
+  if a == b or max(a, b) < cells.body_count {
+    full_title_of(cells, join)
+  } else {
+    title_of(cells, join)
+  }
 }
 
 fn full_name_of(cells: Cells, piece: Size) -> Text {

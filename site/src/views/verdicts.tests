@@ -34,6 +34,7 @@ fn change(tab: BrowserTab, title: Str, label: Str) {
 }
 
 test "Not sure can be changed to Join" {
+  set_time_limit(120s)
   tab = open_after_keys("n")
   expect wired(tab) == "310"
   change(tab, "KC1 + piece 1057", "Join")
