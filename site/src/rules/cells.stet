@@ -3,6 +3,8 @@
 //
 // Pieces are numbered from 0, and the first `body_count` of them are those that hold a cell body.
 
+part proofs/cells
+
 pub data End { id: Size, piece: Size }
 pub data Join { a: End, b: End }
 

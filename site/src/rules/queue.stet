@@ -1,7 +1,7 @@
 // The order of the questions. The one whose best route has the highest rate is asked about first.
 import ./cells { Join, loose_cells, order_of_joins_is_ignored, share_an_end }
 import ./promises { can_be_joined, route_keeps_promise, true_total, wires_nothing }
-import ./review { Review, awaits_verdict }
+import ./review { Answer, Review, awaits_verdict, changed_and_back }
 import ./routes {
   Question, agree_on_ends, beyond, closes_loop, has_best_route, has_true_route, is_no_better,
   look_ahead, reached_by,
@@ -153,6 +153,36 @@ pub proof fn history_is_ignored(
   prove every join in candidates { awaits_verdict(one, join) == awaits_verdict(other, join) }
   prove candidates.filter(join => awaits_verdict(one, join))
     == candidates.filter(join => awaits_verdict(other, join))
+}
+
+// Changing a verdict and changing it straight back leaves the verdicts, the cells that the wiring
+// is counted from, and the queue as they were.
+pub proof fn changing_back_restores(
+  before: Review,
+  join: Join,
+  answer: Answer,
+  candidates: [Join],
+  synapses: [Synapse],
+) {
+  spec piece_count = before.cells.roots.size
+
+  require candidates.all(it => it.a.piece < piece_count and it.b.piece < piece_count)
+  require synapses.all(it => it.from < piece_count and it.to < piece_count)
+  require before.verdicts.has(join)
+
+  claim if changed_and_back(before, join, answer) returns after {
+    after.verdicts.entry_list() == before.verdicts.entry_list()
+      and after.cells.roots == before.cells.roots
+      and (if rank(before, candidates, synapses) returns was
+          and rank(after, candidates, synapses) returns now {
+            now == was
+          })
+  }
+
+  if changed_and_back(before, join, answer) returns after {
+    order_of_joins_is_ignored(before.cells, after.cells)
+    history_is_ignored(before, after, candidates, synapses)
+  }
 }
 
 // The other questions that want one of this join's ends. Joining it rules them all out.

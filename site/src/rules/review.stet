@@ -1,5 +1,7 @@
 // A researcher's verdicts, and the cells that follow from them.
-import ./cells { Cells, Join, Obstacle, is_possible, stays_possible }
+import ./cells { Cells, Join, Obstacle, is_possible, joins_swap, possible_within, stays_possible }
+
+part proofs/review
 
 pub type Answer = join | reject | unsure
 pub type Verdict = MapEntry<Join, Answer>
@@ -163,19 +165,46 @@ pub fn Review.change(edit self, join: Join, answer: Answer) -> ignorable Bool {
   claim @cells.roots.size == old @cells.roots.size and @cells.body_count == old @cells.body_count
 
   if not @verdicts.has(join) or @obstacle_to(join, answer) is not none { return false }
+  proof replays_changed(@verdicts.entry_list(), @cells.body_count, join, answer)
   changed =
     @verdicts.map((key, value) => Verdict { key, value: if key == join { answer } else { value } })
   self = Review.replay(@cells.roots.size, @cells.body_count, changed)
   true
 }
 
-// These two are only here for the lemmas below.
+// These three are only here for lemmas. A verdict can always be given its first answer back.
+pub fn changed_and_back(take review: Review, join: Join, answer: Answer) -> Review {
+  require review.verdicts.has(join)
+  claim result.verdicts.entry_list() == (old review).verdicts.entry_list()
+  claim result.cells.joins == (old review).cells.joins
+  claim result.cells.roots.size == (old review).cells.roots.size
+    and result.cells.body_count == (old review).cells.body_count
+
+  spec before = review
+  first_answer = copy review.verdicts[join]
+  review.change(join, answer)
+  if first_answer == :join and review.verdicts[join] != :join {
+    proof can_be_made_last(before.verdicts.entry_list(), before.cells.body_count, join)
+    proof possible_within(
+      review.cells.joins,
+      before.cells.joins.filter(it => it != join),
+      before.cells.body_count,
+      join,
+    )
+  }
+
+  review.change(join, first_answer)
+  review
+}
+
 fn undone(take review: Review, join: Join) -> Review {
   review.undo(join)
   review
 }
 
 fn decided_and_undone(take review: Review, join: Join, answer: Answer) -> Review? {
+  claim if result is some(after) { after.cells.joins == (old review).cells.joins }
+
   if not review.decide(join, answer) { return none }
   review.undo(join)
   review
