@@ -45,8 +45,6 @@ proof fn links_within(some_joins: [Join], joins: [Join], from: Int, to: Int) {
   links_within(earlier, joins, b, to)
   links_chain(joins, from, a, b)
   links_chain(joins, from, b, a)
-  links_chain(joins, from, a, to)
-  links_chain(joins, from, b, to)
 }
 
 // So a join that's possible after all of them is possible after some of them.
@@ -55,6 +53,8 @@ pub proof fn possible_within(some_joins: [Join], joins: [Join], body_count: Int,
   claim is_possible(some_joins, body_count, join)
 
   links_within(some_joins, joins, join.a.piece, join.b.piece)
+
+  // Nor does either piece reach a body that it doesn't reach with all of them.
   prove every body in 0..body_count {
     (if are_linked(some_joins, join.a.piece, body) { are_linked(joins, join.a.piece, body) })
       and (if are_linked(some_joins, join.b.piece, body) { are_linked(joins, join.b.piece, body) })
@@ -80,10 +80,11 @@ pub proof fn joins_swap(joins: [Join], body_count: Int, first: Join, second: Joi
   reaches_body_after(joins, body_count, first, second.b.piece)
   reaches_body_after(joins, body_count, second, first.a.piece)
   reaches_body_after(joins, body_count, second, first.b.piece)
+
+  // If `second` completed a loop or a chain between bodies through `first`, so would `first`
+  // through `second`.
   links_both_ways(joins, first.a.piece, second.a.piece)
   links_both_ways(joins, first.a.piece, second.b.piece)
   links_both_ways(joins, first.b.piece, second.a.piece)
-  links_both_ways(joins, first.b.piece, second.b.piece)
   links_chain(joins, first.a.piece, second.a.piece, first.b.piece)
-  links_chain(joins, first.a.piece, second.b.piece, first.b.piece)
 }

@@ -22,7 +22,6 @@ proof fn replays_changed(verdicts: [Verdict], body_count: Int, join: Join, answe
   prove joins_in(verdicts) == if last.value == :join { joins + [last.key] } else { joins }
   if last.key == join {
     prove with_answer(earlier, join, answer) == earlier
-    prove not joins.has(join)
     return
   }
 
