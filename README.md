@@ -65,7 +65,7 @@ Three things must always hold:
 - A changed verdict keeps its place, and is saved like any other. The question on show becomes the
   top of the queue, but nothing scrolls, even on a phone. Choosing the same answer does nothing.
 - Undo (U) takes back the newest verdict in the list, and doesn't reverse a change.
-- Each row is titled by the joins below it in the list, so later titles follow a change.
+- Each row is titled by the joins that are older than it, so later titles follow a change.
 
 Two things must always hold:
 
@@ -102,6 +102,9 @@ The ticket left these open:
   then saves, the first tab can't save again until a reload, which loses what it had warned about.
 - **A tab loses its place when another tab saves.** It leaves a picked question or a connection, and
   goes to the top of the queue.
+- **On a phone, the news is out of sight of Verdicts,** since a change doesn't scroll the page.
+- **Reload any tab that was opened before answers could be changed.** It would leave out a Reject or
+  Not sure that an older row's join rules out, and its next save would lose that verdict.
 - **A triple click answers two questions.** Only the second click is ignored, since ignoring the
   rest would stall someone who clicks twice a second on purpose.
 
@@ -120,6 +123,11 @@ These are **proved**, for any pieces, candidates and verdicts. The files are in 
   have no verdict and can be joined. Undoing a verdict, however old, keeps all the others in order
   and closes no open question. Undoing a verdict that was just given reopens exactly what it closed.
   (rules/review.stet, rules/queue.stet)
+- **Changing one verdict never changes, moves or removes another.** It gets the new answer in its
+  old place, and the cells have just the joins that then stand. A change is refused only if it's to
+  Join and the other joins make that impossible. (rules/review.stet)
+- **Changing a verdict and changing it straight back** is never refused on the way back, and leaves
+  the verdicts, the cells and the whole queue as they were. (rules/review.stet, rules/queue.stet)
 - **A route never promises what you can't have.** Its questions are all in the queue, each is still
   possible once those before it are joined, and joining them wires exactly its total. The figure for
   a question's own join is right too. (rules/queue.stet)
@@ -132,11 +140,12 @@ These are **proved**, for any pieces, candidates and verdicts. The files are in 
   holds just those that have no verdict and can't be joined, each with a true reason. Verdicts has
   every verdict with its answer, the newest first. (history.stet)
 - **A reload gives back every saved verdict, with its answer and in its order,** and so the same
-  cells, whatever was undone before. The saved text reads back as it was written. Whatever is in it,
-  each verdict that's restored is on a candidate, and was saved with that answer. (notebook.stet)
+  cells, whatever was undone or changed before. The saved text reads back as it was written.
+  Whatever is in it, each verdict that's restored is on a candidate, and was saved with that answer.
+  (notebook.stet)
 - **Saving or erasing one specimen's verdicts leaves the other specimens'.** Erasing takes just the
-  verdicts that were asked about, and none that another tab has given since. The page only calls
-  `Notebook.erase` after a yes in a dialog. (notebook.stet, app.stet)
+  verdicts that were asked about, and none that another tab has given or changed since. The page
+  only calls `Notebook.erase` after a yes in a dialog. (notebook.stet, app.stet)
 
 Where the proofs stop:
 
@@ -162,18 +171,21 @@ The rest is **only tested**:
   which 501 loose pieces are joined into one (rules/queue.tests).
 - The evidence, the answer key, what questions are called, and which join is previewed.
 - That verdicts outlast a browser that's killed (test/killed_browser.py).
-- Two tabs. Unless its own last save failed, a tab takes in what another has saved before it gives
-  or undoes a verdict.
+- Two tabs. Unless its own last save failed, a tab takes in what another has saved before it gives,
+  changes or undoes a verdict.
 - Full storage and damaged text. Through a mix of both, the page shows as many verdicts as are
   saved, or else a warning (warnings.tests).
-- What the page shows. Two long sessions (long_sessions.tests) mix joins, rejections, picks, undos
-  of old verdicts and reloads. After each of their 108 steps, they compare the table, the totals,
-  the question, its route and preview, some rows of each list and the saved text with a slow
+- A row's menu by mouse, keyboard and touch, the news of a change, and that the row stays where it
+  is (views/verdicts.tests).
+- What the page shows. Two long sessions (long_sessions.tests) mix joins, rejections, picks, changes
+  and undos of old verdicts, and reloads. After each of their 126 steps, they compare the table, the
+  totals, the question, its route and preview, some rows of each list and the saved text with a slow
   model of the rules (model.tests). Other page tests read back the diagram and points of the
   picture.
 
 Speed is only measured by hand. In Chromium on a desktop, a verdict shows in about 40 to 100 ms,
-even with 1,200 loose pieces joined into one. Looking ahead takes up to about 20 ms of that.
+even with 1,200 loose pieces joined into one. Looking ahead takes up to about 20 ms of that. A
+change shows in about 30 to 70 ms, even with all 5,376 of a specimen's questions answered.
 
 ## The code
 
@@ -189,12 +201,13 @@ even with 1,200 loose pieces joined into one. Looking ahead takes up to about 20
 Saved verdicts name ends by number, so a change to tissue/ changes what they mean. If the digests in
 tissue/specimen.tests stop matching, undo the change or convert what people have saved.
 
-The page uses Stet's look, icons, tabs, dialogs, tooltips, shortcuts, gestures and data table. It
-leaves these parts:
+The page uses Stet's look, icons, tabs, dialogs, menus, tooltips, shortcuts, gestures and data table.
+It leaves these parts:
 
 - extra/data_table draws the list of connections, but not the wiring table, which is a heat map with
   headers on two sides. The queue and the verdicts are plain lists, whose order mustn't be changed.
 - extra/undo only steps back in order, and here any verdict can be undone.
 - extra/zoomable is for a flat picture, and this one turns in 3D.
+- A row's answer is a Menu and not a Select, which takes U and the other keys while it has the focus.
 - widgets/toasts would pile up at a verdict a second, so there's one line of news.
 - extra/panes lays its panes in one line, and these three go into two rows on a tablet.
