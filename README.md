@@ -127,37 +127,40 @@ These are **proved**, for any pieces, candidates and verdicts. The files are in 
   old place, and the cells have just the joins that then stand. A change is refused only if it's to
   Join and the other joins make that impossible. (rules/review.stet)
 - **Changing a verdict and changing it straight back** is never refused on the way back, and leaves
-  the verdicts, the cells and the whole queue as they were. (rules/review.stet, rules/queue.stet)
+  the verdicts, the cells and the queue's order and routes as they were. (rules/review.stet,
+  rules/queue.stet)
 - **A route never promises what you can't have.** Its questions are all in the queue, each is still
   possible once those before it are joined, and joining them wires exactly its total. The figure for
   a question's own join is right too. (rules/queue.stet)
 - **The highest rate is first.** No route has a higher rate than the one given for its first
   question. No question stands above one with a higher rate, or with the same rate and a join that
-  wires more. Its rivals are just the other questions that want one of its ends. (rules/queue.stet)
+  wires more. (rules/queue.stet)
+- **A question's rivals** are just the other questions that want one of its ends. (rules/queue.stet)
 - **The order and the routes depend only on the specimen and the verdicts that stand,** and not on
   the order that those were given in, or on what was undone. (rules/queue.stet)
 - **Each candidate is in just one of Queue, Ruled out and Verdicts,** and is there once. Ruled out
   holds just those that have no verdict and can't be joined, each with a true reason. Verdicts has
   every verdict with its answer, the newest first. (history.stet)
-- **A reload gives back every saved verdict, with its answer and in its order,** and so the same
-  cells, whatever was undone or changed before. The saved text reads back as it was written.
-  Whatever is in it, each verdict that's restored is on a candidate, and was saved with that answer.
-  (notebook.stet)
-- **Saving or erasing one specimen's verdicts leaves the other specimens'.** Erasing takes just the
-  verdicts that were asked about, and none that another tab has given or changed since. The page
-  only calls `Notebook.erase` after a yes in a dialog. (notebook.stet, app.stet)
+- **A reload gives back every verdict in the saved text, with its answer and in its order,** and so
+  the same cells, whatever was undone or changed before. Even if that text was edited by hand, no
+  verdict is made up: each is on a candidate, and has the answer that the text gives. (notebook.stet)
+- **Saving or erasing one specimen's verdicts leaves the other specimens'.** (notebook.stet)
+- **Start over erases only after a yes, and only the verdicts that it asked about.** It knows them by
+  question and answer, so one that another tab has since undone and given again is erased too.
+  (notebook.stet, app.stet)
 
 Where the proofs stop:
 
-- They're about calls that return, and treat a piece as one unit. That each piece number is in
-  range is **checked at run time**.
-- The proofs of the three lists and of a reload suppose that no two candidates have the same ends.
-  A reload's also supposes that each verdict is on a candidate, and that the specimen is grown again
-  just as it was. The proof that no route is better supposes that candidates agree on which piece
-  each end is on. Those are only tested.
-- Apart from the yes before erasing, they're about functions. That the page calls them with the
-  right values, saves after each change, drops verdicts in no other way and draws their answers is
-  only tested.
+- **Nothing is proved about the browser's storage.** A crash, a second tab or full storage can still
+  lose verdicts, of any specimen. See Limits, and REVIEWS.md.
+- Apart from the yes before erasing, the proofs are about functions, and not the page. It's only
+  tested that the page gives them the right values, shows their answers, saves after each change
+  and drops verdicts in no other way.
+- They treat a piece as one unit, and say nothing of a call that panics. That each piece number is
+  in range is **checked at run time**.
+- They take four things for granted, which are only tested. A specimen is grown again just as it
+  was, each verdict is on a candidate, no two candidates have the same ends, and an end is on the
+  same piece in every candidate.
 
 The rest is **only tested**:
 
@@ -170,7 +173,8 @@ The rest is **only tested**:
   compared with a model that tries every route, on small crowded specimens and on a real one in
   which 501 loose pieces are joined into one (rules/queue.tests).
 - The evidence, the answer key, what questions are called, and which join is previewed.
-- That verdicts outlast a browser that's killed (test/killed_browser.py).
+- That verdicts outlast a browser that's killed, if no answer is given until they've come back
+  (test/killed_browser.py).
 - Two tabs. Unless its own last save failed, a tab takes in what another has saved before it gives,
   changes or undoes a verdict.
 - Full storage and damaged text. Through a mix of both, the page shows as many verdicts as are
