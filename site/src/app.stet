@@ -15,6 +15,10 @@ import ./views/worklist { Worklist }
 // Starting over can't be undone, so nothing on the page does it without a yes.
 claim before Notebook.erase(_, _, _) { dialog.confirm returned true }
 
+// Nothing is written to the browser's storage while the page opens.
+claim before Storage.set(_, _, _) { session.may_save returned true }
+claim before Storage.set_if_unchanged(_, _, _, _) { session.may_save returned true }
+
 type Dialog = help | specimens
 
 var open_dialog: Dialog? = none
@@ -32,6 +36,7 @@ fn run(action: Action) {
 view Page() {
   <main
     class="dark desk"
+    aria-busy={session.is_opening}
     on.keydown={if @open_dialog is none and action_for(event) is some(action) { run(action) }}
   >
     <Masthead><Tools/></Masthead>

@@ -8,6 +8,8 @@ pub data Effect { synapses: Int, questions: Int }
 
 pub const overtaken = "Another tab got there first, so that changed nothing."
 
+pub const too_early = "The page was still opening, so that changed nothing."
+
 pub const unsaved = "Your latest changes aren’t saved, and will be lost when this tab closes. The browser’s storage may be full or turned off."
 
 pub const unreadable = "What this browser saved can’t be read, so your earlier verdicts may be missing. The damaged text is still in its storage."

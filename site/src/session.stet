@@ -35,6 +35,22 @@ pub live warning: Text? = if @notebook.has_failed {
   none
 }
 
+// After a crash, the page opens with an older notebook, and Stet puts the newest back a moment
+// later.
+pub var is_opening = true
+
+task finish_opening {
+  // Nothing says when that's done if there's nothing to put back, but a read of files waits for it.
+  _ = await Storage.get_file("notebook")
+  @is_opening = false
+}
+
+// A save while the page opens would write the older notebook over the newest.
+pub fn may_save() -> Bool {
+  if @is_opening { @latest_news = news.too_early }
+  not @is_opening
+}
+
 pub var specimen_number = @notebook.value.open
 pub var specimen = generate(@specimen_number)
 pub var review = saved_review()
