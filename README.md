@@ -32,6 +32,10 @@ the same specimen. If another tab has just settled the question that you answer,
 and the page says so. While verdicts can't be saved, a warning stays above the answers. Saved text
 that can't be read gets a warning too, until the next save sets it aside as "notebook.unread".
 
+**Nothing that's done while the page opens loses a verdict.** After a crash, the newest verdicts come
+back a moment after the page appears. So until the browser has been asked for them, an answer, an
+undo, a change, Start over and opening another specimen are all ignored, and the news says so.
+
 ## The order of the queue
 
 - A synapse is *wired* once the pieces on both its sides lead to a cell body.
@@ -100,6 +104,8 @@ The ticket left these open:
 - **Verdicts can't be exported.** The browser has the only copy, with room for about 140,000. What
   the first version saved is left in place, and counts toward that. If a save fails and another tab
   then saves, the first tab can't save again until a reload, which loses what it had warned about.
+- **If the browser never answers for its IndexedDB,** the page shows but takes no verdicts, since no
+  time limit would be safe on a slow machine. A browser that refuses IndexedDB is fine.
 - **A tab loses its place when another tab saves.** It leaves a picked question or a connection, and
   goes to the top of the queue.
 - **On a phone, the news is out of sight of Verdicts,** since a change doesn't scroll the page.
@@ -148,14 +154,16 @@ These are **proved**, for any pieces, candidates and verdicts. The files are in 
 - **Start over erases only after a yes, and only the verdicts that it asked about.** It knows them by
   question and answer, so one that another tab has since undone and given again is erased too.
   (notebook.stet, app.stet)
+- **Nothing is saved without first asking whether the page has opened,** and being told that it has.
+  That the answer is right is only tested. (app.stet)
 
 Where the proofs stop:
 
-- **Nothing is proved about the browser's storage.** A crash, a second tab or full storage can still
+- **Nothing else is proved about the browser's storage.** A crash, a second tab or full storage can still
   lose verdicts, of any specimen. See Limits, and REVIEWS.md.
-- Apart from the yes before erasing, the proofs are about functions, and not the page. It's only
-  tested that the page gives them the right values, shows their answers, saves after each change
-  and drops verdicts in no other way.
+- Apart from those last two, the proofs are about functions, and not the page. It's only tested that
+  the page gives them the right values, shows their answers, saves after each change and drops
+  verdicts in no other way.
 - They treat a piece as one unit, and say nothing of a call that panics. That each piece number is
   in range is **checked at run time**.
 - They take four things for granted, which are only tested. A specimen is grown again just as it
@@ -173,8 +181,10 @@ The rest is **only tested**:
   compared with a model that tries every route, on small crowded specimens and on a real one in
   which 501 loose pieces are joined into one (rules/queue.tests).
 - The evidence, the answer key, what questions are called, and which join is previewed.
-- That verdicts outlast a browser that's killed, if no answer is given until they've come back
-  (test/killed_browser.py).
+- That verdicts outlast a browser that's killed (test/killed_browser.py), even with a key pressed as
+  the page loads (test/early_key.py), or any control worked before they're back
+  (test/slow_opening.py). The page knows that they're back because Stet holds a read of files until
+  then. Its guides don't promise that, so run the scripts after a change of toolchain.
 - Two tabs. Unless its own last save failed, a tab takes in what another has saved before it gives,
   changes or undoes a verdict.
 - Full storage and damaged text. Through a mix of both, the page shows as many verdicts as are

@@ -2,7 +2,7 @@
 """Works every control on a page that's slow to open after a crash, and expects no verdict lost.
 
 A crash leaves localStorage as it was a while ago, and Stet's copy in IndexedDB up to date. This
-sets that up by hand, and holds IndexedDB back, so that the page is opening for as long as it takes.
+sets that up by hand, and holds that copy back, so that the page is opening for as long as it takes.
 """
 import json
 import sys
@@ -11,11 +11,12 @@ import time
 
 from chromium import serve_or_skip, start_and_then_kill
 
-HOLD_DATABASES = """
+HOLD_COPY = """
     const released = new Promise(release => window.release = release);
     const open = indexedDB.open.bind(indexedDB);
-    indexedDB.open = (...names) => {
-      const request = open(...names);
+    indexedDB.open = (name, ...rest) => {
+      const request = open(name, ...rest);
+      if (!name.includes("unsent")) return request;
       request.addEventListener("success", event => {
         event.stopImmediatePropagation();
         released.then(() => request.dispatchEvent(new Event("success")));
@@ -71,7 +72,7 @@ def note_storage(tab):
 
 def open_slowly(tab, url, storage):
     tab.run(f"localStorage.clear(); Object.assign(localStorage, {storage})")
-    hold = tab.call("Page.addScriptToEvaluateOnNewDocument", source=HOLD_DATABASES)
+    hold = tab.call("Page.addScriptToEvaluateOnNewDocument", source=HOLD_COPY)
     tab.start_loading(url)
     tab.wait_for_question()
     tab.call("Page.removeScriptToEvaluateOnNewDocument", **hold)

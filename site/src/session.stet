@@ -148,8 +148,9 @@ pub fn change_answer(join: Join, answer: Answer) {
 }
 
 // A click can come before word of another tab's save, which saving would then write over. This
-// takes in any such save, and returns whether what was clicked still applies.
+// takes in any such save, and returns whether what was clicked can go ahead.
 fn catch_up(applies_to: fn(Review) -> Bool) -> Bool {
+  if not may_save() { return false }
   shown = copy @specimen_number
   @notebook.read_again()
   if @specimen_number == shown and applies_to(@review) { return true }
@@ -170,6 +171,7 @@ fn amend(change: fn(edit Review)) -> news.Effect {
 }
 
 pub fn open(number: SpecimenNumber) {
+  if not may_save() { return }
   @notebook.change(it => it.open = number)
   load()
 }

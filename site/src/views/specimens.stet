@@ -14,6 +14,11 @@ pub view SpecimenDialog(on.close) {
   action start_over() {
     skip if running
 
+    if not session.may_save() {
+      on.close()
+      return
+    }
+
     // Another tab may give verdicts, or open a different specimen, while this waits for an answer.
     asked_about = copy session.specimen_number
     entries = session.saved_entries()
