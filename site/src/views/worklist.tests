@@ -1,6 +1,6 @@
 import test_tabs { BrowserTab, css, open_tab, wait }
 import ../model
-import ../pages { open_after }
+import ../pages { open_after, open_with }
 import ../rules/cells { Join }
 import ../tissue/specimen { Specimen, first_specimen, generate }
 
@@ -59,6 +59,45 @@ test "a rival can be compared with the question, and leads back to it" {
   expect tab.texts(css("#question")) == ["Does piece 1057 continue KC3?"]
   tab.click(css(".rivals button", text: "KC1 + piece 1057"))
   expect tab.texts(css("#question")) == ["Does piece 1057 continue KC1?"]
+}
+
+fn queue_row(place: Int) -> Text { css("#queue li[aria-posinset='{place}'] button") }
+
+// How far the queue is scrolled, once it has had time to move.
+fn scrolled(tab: BrowserTab) -> F64 {
+  wait(100ms)
+  tab.bounding_box(css(".scroller")).y - tab.bounding_box(css("#queue")).y
+}
+
+fn open_specimen_1() -> BrowserTab {
+  tab = open_with(`{"open": 1, "entries": []}`)
+  tab.resize(1440, 900)
+  tab
+}
+
+test "the queue stays at its top when U sends the row that was clicked far down" {
+  set_time_limit(120s)
+  tab = open_specimen_1()
+  tab.click(queue_row(8))
+  expect tab.texts(css("#question")) == ["Does piece 792 continue PN3?"]
+  tab.press("j")
+  tab.click(queue_row(1))
+  expect tab.texts(css("#question")) == ["Does piece 860 continue PN3?"]
+  tab.press("u")
+  expect tab.texts(css("#question")) == ["Does piece 792 continue PN3?"]
+  expect tab.texts(css("#wired b")) == ["275"]
+  expect scrolled(tab) == 0.0 and tab.texts(css("#queue .title"))[0] == "MBO1 + piece 860"
+  for _ in 0..2 { tab.press("j") }
+  expect scrolled(tab) == 0.0
+}
+
+test "tabbing down the queue scrolls it" {
+  set_time_limit(120s)
+  tab = open_specimen_1()
+  tab.focus(queue_row(1))
+  for _ in 0..40 { tab.press("tab") }
+  expect scrolled(tab) > 0.0 and tab.is_focused(queue_row(41))
+  expect tab.bounding_box(queue_row(41)).overlaps(tab.bounding_box(css(".scroller")))
 }
 
 fn pile_sizes(tab: BrowserTab) -> List<Text> { tab.texts(css(".piles b")) }
