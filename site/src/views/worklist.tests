@@ -1,3 +1,4 @@
+import random
 import test_tabs { BrowserTab, css, open_tab, wait }
 import ../model
 import ../pages { open_after, open_with }
@@ -89,6 +90,30 @@ test "the queue stays at its top when U sends the row that was clicked far down"
   expect scrolled(tab) == 0.0 and tab.texts(css("#queue .title"))[0] == "MBO1 + piece 860"
   for _ in 0..2 { tab.press("j") }
   expect scrolled(tab) == 0.0
+}
+
+test "no verdict or undo scrolls the queue, wherever it is and whichever row has the focus" {
+  set_time_limit(5m)
+  tab = open_specimen_1()
+  var rng = random.new(1)
+  for distance in [0.0, 20.0, 250.0, 700.0, 30_000.0] {
+    tab.scroll_by(css(".scroller"), 0.0, distance)
+    was_at = scrolled(tab)
+    keys = ["j", "j", "j", "r", "n", "u", "u", "u"]
+    for key in rng.sample(keys, keys.size) {
+      row = queue_row((was_at / 36.0).to_int_clamped(0, 5000) + 2 + rng.below(12))
+      match rng.below(3) {
+        0 => tab.click(row)
+        1 => tab.focus(row)
+        else => {}
+      }
+
+      tab.press(key)
+      expect scrolled(tab) == was_at
+    }
+  }
+
+  expect scrolled(tab) == 30_970.0
 }
 
 test "tabbing down the queue scrolls it" {
