@@ -52,6 +52,7 @@ undo, a change, Start over and opening another specimen are all ignored, and the
   first, and then the shuffled order decides. How likely a join looks plays no part.
 - A row reads "+166", or "+231 in 2" if its best route is longer than one question. Its bar follows
   the rate, and ▲ and ▼ give the last change in the rate, rounded up.
+- A verdict or an undo never scrolls the queue. The questions move, and the focus keeps its place.
 - Ends and Piece draw the route in green, even where its piece is also a rival. Brain colors by
   cell, and rings only the question's own gap.
 - An answer, the orange preview and the news are about the one question, and not its route.
@@ -191,6 +192,7 @@ The rest is **only tested**:
   saved, or else a warning (warnings.tests).
 - A row's menu by mouse, keyboard and touch, the news of a change, and that the row stays where it
   is (views/verdicts.tests).
+- That verdicts and undos don't scroll the queue (views/worklist.tests).
 - What the page shows. Two long sessions (long_sessions.tests) mix joins, rejections, picks, changes
   and undos of old verdicts, and reloads. After each of their 126 steps, they compare the table, the
   totals, the question, its route and preview, some rows of each list and the saved text with a slow

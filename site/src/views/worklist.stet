@@ -68,7 +68,8 @@ view Queue() {
 
   if session.questions.is_empty() { <p class="empty">"No questions are left."</p> }
   <ol id="queue" aria-label="Queue">
-    for question in session.questions key (question.join.a.id, question.join.b.id) row_height 36 {
+    // A long list scrolls after a row whose key moves, so a row is a place and not a question.
+    for place, question in session.questions key place row_height 36 {
       <li><QueueRow question={question} top_rate={@top_rate}/></li>
     }
   </ol>
