@@ -267,3 +267,74 @@ test "on a small screen a row stays put though the preview changes, and Undo goe
     expect tab.bounding_box(css("#question")).y >= 0.0
   }
 }
+
+// A window, and whether it's worked by touch or by mouse.
+data Screen { width: Int, height: Int, is_touch: Bool = true }
+
+// Opens Verdicts on the first specimen, after joining its top question this many times.
+fn Screen.open_after_joins(self, joins: Int) -> BrowserTab {
+  tab = open_blank_tab(browser: "{@width} by {@height}")
+  if @is_touch { tab.add_touch_screen() }
+  tab.resize(@width, @height)
+  tab.set_reduced_motion(true)
+  tab.visit("/")
+  for _ in 0..joins { tab.press("j") }
+  open_pile(tab, "Verdicts")
+  tab
+}
+
+fn Screen.press(self, tab: BrowserTab, target: Str) {
+  if @is_touch { tab.tap(target) } else { tab.click(target) }
+}
+
+// Scrolls Verdicts to its end, and the page to this many pixels short of its own.
+fn Screen.scroll(self, tab: BrowserTab, short_by: F64) {
+  for (target, distance) in [
+    (".scroller", 100_000.0),
+    ("#diagram", 100_000.0),
+    ("#diagram", -short_by),
+  ] {
+    tab.scroll_by(css(target), 0.0, distance)
+    wait(100ms)
+  }
+
+  page = tab.bounding_box(css("main"))
+  expect page.y == 0.0 or (page.y + page.height).is_near(F64(@height) + short_by, 1.0)
+}
+
+// Changes a row's answer, and expects the row and its button to be where they were.
+fn Screen.change_in_place(self, tab: BrowserTab, title: Str, label: Str) {
+  row = css("#verdicts li:has([aria-label$=': change {title}'])")
+  was_at = (tab.bounding_box(row), tab.bounding_box(menu_of(title)))
+  @press(tab, menu_of(title))
+  @press(tab, choice(label))
+  wait(100ms)
+  expect (tab.bounding_box(row), tab.bounding_box(menu_of(title))) == was_at
+}
+
+test "a row stays put beside the list of connections, which the change sorts again" {
+  set_time_limit(120s)
+  for (screen, short_by) in [
+    (Screen { width: 1024, height: 768 }, 0.0),
+    (Screen { width: 1000, height: 700, is_touch: false }, 0.0),
+    (Screen { width: 375, height: 667 }, 200.0),
+  ] {
+    tab = screen.open_after_joins(3)
+    screen.press(tab, "List")
+    screen.scroll(tab, short_by)
+    screen.change_in_place(tab, "KC3 + piece 1318", "Reject")
+    expect wired(tab) == "576"
+    screen.change_in_place(tab, "KC3 + piece 1318", "Join")
+    expect wired(tab) == "694"
+  }
+}
+
+test "a row at the end of Verdicts stays put beside the table" {
+  set_time_limit(120s)
+  screen = Screen { width: 1024, height: 768 }
+  tab = screen.open_after_joins(20)
+  expect wired(tab) == "1,342"
+  screen.scroll(tab, 200.0)
+  screen.change_in_place(tab, "KC2 + piece 1183", "Reject")
+  expect wired(tab) == "1,276"
+}
