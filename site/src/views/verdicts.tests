@@ -1,5 +1,6 @@
 // Changing an answer where it stands, on the cases that the owner worked out and some harder ones.
 import json
+import random
 import test_tabs { BoundingBox, BrowserTab, css, open_blank_tab, open_tab, role, wait }
 import ../model
 import ../notebook { Notebook, entries_of }
@@ -304,13 +305,15 @@ fn Screen.scroll(self, tab: BrowserTab, short_by: F64) {
 
 // Changes a row's answer, and expects the row and its button to be where they were.
 fn Screen.change_in_place(self, tab: BrowserTab, title: Str, label: Str) {
-  row = css("#verdicts li:has([aria-label$=': change {title}'])")
-  was_at = (tab.bounding_box(row), tab.bounding_box(menu_of(title)))
+  row = row_of(title)
+  was_at = tab.bounding_boxes(css("{row}, {row} .answer"))
   @press(tab, menu_of(title))
-  @press(tab, choice(label))
+  @press(tab, css("[role=menuitemradio]", showing: label))
   wait(100ms)
-  expect (tab.bounding_box(row), tab.bounding_box(menu_of(title))) == was_at
+  expect tab.bounding_boxes(css("{row}, {row} .answer")) == was_at
 }
+
+fn row_of(title: Str) -> Text { "#verdicts li:has([aria-label$=': change {title}'])" }
 
 test "a row stays put beside the list of connections, which the change sorts again" {
   set_time_limit(120s)
@@ -337,4 +340,50 @@ test "a row at the end of Verdicts stays put beside the table" {
   screen.scroll(tab, 200.0)
   screen.change_in_place(tab, "KC2 + piece 1183", "Reject")
   expect wired(tab) == "1,276"
+}
+
+const screens = [
+  Screen { width: 280, height: 650 },
+  Screen { width: 320, height: 568 },
+  Screen { width: 375, height: 667 },
+  Screen { width: 667, height: 375 },
+  Screen { width: 800, height: 1100 },
+  Screen { width: 1024, height: 768 },
+  Screen { width: 1000, height: 700, is_touch: false },
+  Screen { width: 1130, height: 700, is_touch: false },
+]
+
+// The titles of the rows whose buttons can be pressed without scrolling.
+fn Screen.titles_in_sight(self, tab: BrowserTab) -> List<Text> {
+  list = tab.bounding_box(css(".scroller"))
+  (top, bottom) = (max(list.y, 0.0), min(list.y + list.height, F64(@height)))
+  titles(tab).filter(title => {
+    button = tab.bounding_box(menu_of(title))
+    top <= button.y and button.y + button.height <= bottom
+  })
+}
+
+// Makes changes at random. A change can sort List again, rewrap the titles, the totals and the
+// question's rivals, or bring a warning, and most of that is above its row.
+fn Screen.change_at_random(self, seed: Int) {
+  tab = @open_after_joins(8)
+  tab.click("Check my work")
+  var rng = random.new(seed)
+  for _ in 0..5 {
+    tab.click(["Table", "List"][rng.below(2)])
+    tab.click("Ends")
+    @scroll(tab, F64(rng.below(2) * rng.below(250)))
+    for _ in 0..3 {
+      tab.set_storage_full(rng.below(3) == 0)
+      label = ["Join", "Reject", "Not sure"][rng.below(3)]
+      in_sight = @titles_in_sight(tab)
+      @change_in_place(tab, in_sight[rng.below(in_sight.size)], label)
+    }
+  }
+}
+
+test "no change moves its row, at any size and however far the page is scrolled" {
+  set_time_limit(5m)
+  seed = each(0..screens.size)
+  screens[seed].change_at_random(seed)
 }
