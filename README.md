@@ -72,11 +72,12 @@ Three things must always hold:
 - Undo (U) takes back the newest verdict in the list, and doesn't reverse a change.
 - Each row is titled by the joins that are older than it, so later titles follow a change.
 
-Two things must always hold:
+Three things must always hold:
 
 1. Changing one verdict never changes, moves or removes another.
 2. Changing a verdict and changing it straight back leaves the wiring, the queue's order and the
    verdicts as they were.
+3. Changing an answer never moves its row on the screen.
 
 The ticket left these open:
 
@@ -85,8 +86,9 @@ The ticket left these open:
 - **A Reject or Not sure stays, though an older verdict is changed to a join that rules its question
   out.** If its title would then read "KC1 + KC3" or "KC1 + KC1", it names the pieces as Ruled out
   does: "KC3 + KC1 (piece 1057)".
-- On a phone or a tablet, the wiring panel keeps its height from a change until the next verdict or
-  pick, so that the list stays put. A longer preview scrolls inside it meanwhile.
+- On a phone or a tablet, the page and its wiring panel keep their heights from a change until the
+  next verdict or pick, or until the window's width changes. Meanwhile a longer preview scrolls
+  inside its panel, and more text around the picture takes its room from the picture.
 - J, R and N don't answer the question on show while a row's menu is open, or while its button has
   been reached by Tab. After a change by mouse or touch, they work as usual.
 
@@ -191,7 +193,7 @@ The rest is **only tested**:
 - Full storage and damaged text. Through a mix of both, the page shows as many verdicts as are
   saved, or else a warning (warnings.tests).
 - A row's menu by mouse, keyboard and touch, the news of a change, and that the row stays where it
-  is (views/verdicts.tests).
+  is, in random changes at eight sizes of window (views/verdicts.tests).
 - That verdicts and undos don't scroll the queue (views/worklist.tests).
 - What the page shows. Two long sessions (long_sessions.tests) mix joins, rejections, picks, changes
   and undos of old verdicts, and reloads. After each of their 126 steps, they compare the table, the

@@ -1,3 +1,4 @@
+import browser
 import icons { Icon }
 import widgets/dialog
 import widgets/tooltips { Tooltips }
@@ -7,6 +8,7 @@ import ./session
 import ./viewer
 import ./views/bench { Bench }
 import ./views/help { HelpDialog }
+import ./views/holding { last_height }
 import ./views/masthead { Masthead }
 import ./views/specimens { SpecimenDialog }
 import ./views/wiring { Wiring }
@@ -34,9 +36,14 @@ fn run(action: Action) {
 }
 
 view Page() {
+  live height = last_height()
+
   <main
     class="dark desk"
+    class.held={session.is_revising}
+    style.--last-height="{@height.pixels}px"
     aria-busy={session.is_opening}
+    on.mount={@height.watch(element)}
     on.keydown={if @open_dialog is none and action_for(event) is some(action) { run(action) }}
   >
     <Masthead><Tools/></Masthead>

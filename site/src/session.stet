@@ -100,8 +100,10 @@ pub live connections = list_connections(@counts, @counts_if_joined)
 
 pub fn inspect(pair: CellPair?) {
   @inspected = pair
-  @is_revising = false
+  stop_revising()
 }
+
+pub fn stop_revising() { @is_revising = false }
 
 // With none, this goes to the top of the queue.
 pub fn choose(join: Join?) {

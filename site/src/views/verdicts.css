@@ -11,6 +11,9 @@ li {
   font-size: 0.85rem;
 }
 
+/* A change can lengthen a row's text, which mustn't move the rows by wrapping. */
+#verdicts li > div { min-width: 0; white-space: nowrap; }
+
 .title { display: block; line-height: 1.4; }
 small { font-size: 0.75rem; color: var(--muted-foreground); }
 .answer { justify-content: space-between; min-width: 5.4rem; height: 24px; min-height: 0; padding: 0 0.4rem; gap: 0.2rem; border-radius: 5px; }

@@ -3,6 +3,7 @@ import browser
 import widgets/tabs
 import ./connection_list { ConnectionList }
 import ./diagram { Diagram }
+import ./holding { last_height }
 import ./matrix { CellName, Matrix }
 import ../rules/connections { changes }
 import ../session
@@ -14,18 +15,14 @@ table Form | label: Str {
 
 pub view Wiring() {
   var form = Form.grid
-  var height = 0.0
-
-  fn watch(element: HTMLElement) {
-    ResizeObserver(_ => @height = element.get_bounding_client_rect().height).observe(element)
-  }
+  live height = last_height()
 
   <section
     class="wiring"
     class.held={session.is_revising}
-    style.--last-height="{@height}px"
+    style.--last-height="{@height.pixels}px"
     aria-label="Wiring"
-    on.mount={watch(element)}
+    on.mount={@height.watch(element)}
   >
     <header>
       <h2>"Which cells connect to which"</h2>
