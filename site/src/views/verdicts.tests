@@ -3,6 +3,7 @@ import json
 import random
 import test_tabs { BoundingBox, BrowserTab, css, open_blank_tab, open_tab, role, wait }
 import ../model
+import ../news { unsaved }
 import ../notebook { Notebook, entries_of }
 import ../pages { open_with }
 import ../rules/queue { rank }
@@ -386,4 +387,38 @@ test "no change moves its row, at any size and however far the page is scrolled"
   set_time_limit(5m)
   seed = each(0..screens.size)
   screens[seed].change_at_random(seed)
+}
+
+// The warnings that are wholly on the screen.
+fn Screen.warnings_in_sight(self, tab: BrowserTab) -> List<BoundingBox> {
+  warning = css(".alert", text: unsaved)
+  if tab.count(warning) == 0 { return [] }
+  tab.bounding_boxes(warning).filter(it => @shows_whole(it))
+}
+
+fn Screen.shows_whole(self, box: BoundingBox) -> Bool {
+  min(box.x, box.y) >= 0.0
+    and box.x + box.width <= F64(@width)
+    and box.y + box.height <= F64(@height)
+}
+
+test "a change that isn't saved gets a warning in sight of its row, until a save works" {
+  set_time_limit(120s)
+  for screen in [Screen { width: 375, height: 667 }, Screen { width: 1024, height: 768 }] {
+    tab = screen.open_after_joins(3)
+    tab.set_storage_full(true)
+    screen.scroll(tab, 0.0)
+    screen.change_in_place(tab, "KC3 + piece 1318", "Reject")
+    (row, warnings) =
+      (tab.bounding_box(css(row_of("KC3 + piece 1318"))), screen.warnings_in_sight(tab))
+    expect warnings.size == 1 and not warnings[0].overlaps(row) and screen.shows_whole(row)
+    expect tab.count(role(:alert)) == 1
+
+    tab.set_storage_full(false)
+    screen.change_in_place(tab, "KC3 + piece 1318", "Not sure")
+    expect tab.count(css(".alert")) == 0
+    tab.reload()
+    open_pile(tab, "Verdicts")
+    expect outcomes(tab) == ["Joined", "Not sure", "Joined"] and wired(tab) == "576"
+  }
 }
