@@ -8,7 +8,7 @@ import ../notebook { Notebook, entries_of }
 import ../pages { open_with }
 import ../rules/queue { rank }
 import ../rules/review { Review }
-import ../tissue/specimen { generate }
+import ../tissue/specimen { first_specimen, generate }
 
 with test_tabs
 
@@ -378,12 +378,15 @@ fn Screen.change_at_random(self, seed: Int) {
       tab.set_storage_full(rng.below(3) == 0)
       label = ["Join", "Reject", "Not sure"][rng.below(3)]
       in_sight = @titles_in_sight(tab)
-      @change_in_place(tab, in_sight[rng.below(in_sight.size)], label)
+      title = in_sight[rng.below(in_sight.size)]
+      @change_in_place(tab, title, label)
+      row = tab.bounding_box(css(row_of(title)))
+      expect @expect_saved_or_warned(tab).all(warning => not warning.overlaps(row))
     }
   }
 }
 
-test "no change moves its row, at any size and however far the page is scrolled" {
+test "at any size and scroll, no change moves or covers its row, or goes unsaved without a warning" {
   set_time_limit(5m)
   seed = each(0..screens.size)
   screens[seed].change_at_random(seed)
@@ -394,6 +397,15 @@ fn Screen.warnings_in_sight(self, tab: BrowserTab) -> List<BoundingBox> {
   warning = css(".alert", text: unsaved)
   if tab.count(warning) == 0 { return [] }
   tab.bounding_boxes(warning).filter(it => @shows_whole(it))
+}
+
+// Expects Verdicts to show what's saved, or else one warning in sight, which this returns.
+fn Screen.expect_saved_or_warned(self, tab: BrowserTab) -> List<BoundingBox> {
+  notebook = json.decode<Notebook>(tab.stored(:unsent, "notebook") else "")
+  saved = notebook.entries_for(first_specimen).map(it => "{outcome_of(it.answer)}").reversed()
+  warnings = @warnings_in_sight(tab)
+  expect outcomes(tab) == saved or warnings.size == 1
+  warnings
 }
 
 fn Screen.shows_whole(self, box: BoundingBox) -> Bool {
@@ -420,5 +432,24 @@ test "a change that isn't saved gets a warning in sight of its row, until a save
     tab.reload()
     open_pile(tab, "Verdicts")
     expect outcomes(tab) == ["Joined", "Not sure", "Joined"] and wired(tab) == "576"
+  }
+}
+
+test "at any size, a verdict or an undo that isn't saved gets a warning in sight" {
+  set_time_limit(5m)
+  screen = screens[each(0..screens.size)]
+  tab = screen.open_after_joins(0)
+  for key in ["r", "j", "j"] { tab.press(key) }
+  tab.set_storage_full(true)
+
+  // A later join has ruled this question out, so the one on show stays and the page doesn't scroll.
+  screen.press(tab, "Undo KC1 + piece 1057")
+  wait(100ms)
+  expect screen.expect_saved_or_warned(tab).size == 1
+  for key in ["j", "r", "n", "u"] {
+    screen.scroll(tab, 0.0)
+    tab.press(key)
+    wait(100ms)
+    expect screen.expect_saved_or_warned(tab).size == 1
   }
 }
