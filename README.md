@@ -29,8 +29,12 @@ Chromium. It needs no server, and Node 22.15 or later to build.
 
 Verdicts are saved in the browser, for each of 9,999 specimens, and outlast a crash. All tabs show
 the same specimen. If another tab has just settled the question that you answer, its verdict stands,
-and the page says so. While verdicts can't be saved, a warning stays above the answers. Saved text
-that can't be read gets a warning too, until the next save sets it aside as "notebook.unread".
+and the page says so. Saved text that can't be read gets a warning, until the next save sets it aside
+as "notebook.unread".
+
+**When a verdict or a change fails to save, a warning is in sight,** until a save works. It stands
+above the answers. While those are scrolled away it also floats at the top of the screen, or at the
+bottom if it might cover the row that was just changed.
 
 **Nothing that's done while the page opens loses a verdict.** After a crash, the newest verdicts come
 back a moment after the page appears. So until the browser has been asked for them, an answer, an
@@ -191,7 +195,8 @@ The rest is **only tested**:
 - Two tabs. Unless its own last save failed, a tab takes in what another has saved before it gives,
   changes or undoes a verdict.
 - Full storage and damaged text. Through a mix of both, the page shows as many verdicts as are
-  saved, or else a warning (warnings.tests).
+  saved, or else a warning (warnings.tests). That's in sight and clear of the changed row, at each of
+  the sizes below.
 - A row's menu by mouse, keyboard and touch, the news of a change, and that the row stays where it
   is, in random changes at eight sizes of window (views/verdicts.tests).
 - That verdicts and undos don't scroll the queue (views/worklist.tests).

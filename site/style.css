@@ -44,7 +44,6 @@
 /* More rows of choices take their room from the picture, so that the answers stay where they are. */
 .bench { grid-area: bench; display: grid; grid-template: minmax(14rem, 1fr) auto / minmax(0, 1fr); }
 .decision { display: grid; grid-template-columns: minmax(0, 1fr); gap: 0.55rem; padding: 0.8rem 1.1rem 0.5rem; border-top: 1px solid var(--border); }
-.decision .alert { margin: 0; padding-block: 0.4rem; font-size: 0.85rem; }
 .news { margin: 0; min-height: 1.5em; font-size: 0.85rem; text-align: center; color: var(--muted-foreground); }
 
 /* On a tablet the picture goes above the two panels, and on a phone all three are in one column. */

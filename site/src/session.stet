@@ -26,8 +26,10 @@ live notebook = storage.slot(
   on.outside_change: load(),
 )
 
+pub live is_unsaved = @notebook.has_failed
+
 // Stet's own notice would cover the answers, and doesn't come back once it's dismissed.
-pub live warning: Text? = if @notebook.has_failed {
+pub live warning: Text? = if @is_unsaved {
   news.unsaved
 } else if @notebook.is_unreadable or (@notebook.found is none and @first_notebook.is_unreadable) {
   news.unreadable
@@ -61,9 +63,9 @@ var chosen: Join? = none
 // A connection that's being looked at. The question waits meanwhile, and can't be answered.
 pub var inspected: CellPair? = none
 
-// Whether the question on show came from a change in Verdicts, where the researcher is still at
-// work.
-pub var is_revising = false
+// The verdict that was just changed in Verdicts, while the researcher is still at work there.
+pub var revised: Join? = none
+pub live is_revising = @revised is not none
 
 // Each question's rate before the last verdict, for showing how the queue has changed.
 pub var rates_before: Map<Join, Int>? = none
@@ -103,7 +105,7 @@ pub fn inspect(pair: CellPair?) {
   stop_revising()
 }
 
-pub fn stop_revising() { @is_revising = false }
+pub fn stop_revising() { @revised = none }
 
 // With none, this goes to the top of the queue.
 pub fn choose(join: Join?) {
@@ -145,7 +147,7 @@ pub fn change_answer(join: Join, answer: Answer) {
 
   effect = amend(it => it.change(join, answer))
   choose(none)
-  @is_revising = true
+  @revised = join
   @latest_news = news.of_change(before, answer, effect)
 }
 

@@ -1,6 +1,7 @@
 // The middle of the page: the picture, and the controls for what it shows.
 import ./question { Answers, ConnectionHeading, Finished, Gauges, Heading, LeadsTo, Rivals }
 import ./stage { Stage }
+import ./warning { Warning }
 import ../session
 import ../viewer
 
@@ -21,7 +22,7 @@ pub view Bench(on.another_specimen) {
       }
     </Stage>
     <div class="decision">
-      if session.warning is some(warning) { <p class="alert danger" role="alert">{warning}</p> }
+      if session.warning is some(warning) { <Warning text={warning}/> }
       if session.inspected is not none {
         <button class="primary" autofocus on.click={session.inspect(none)}>
           "Back to proofreading"

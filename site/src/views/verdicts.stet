@@ -35,7 +35,7 @@ pub view Verdicts() {
   }
   <ol id="verdicts" aria-label="Verdicts" tabindex="-1">
     for verdict in @past key (verdict.join.a.id, verdict.join.b.id) row_height 50 {
-      <li><VerdictRow verdict={verdict}/></li>
+      <li class.changed={session.revised == verdict.join}><VerdictRow verdict={verdict}/></li>
     }
   </ol>
 }
