@@ -453,3 +453,16 @@ test "at any size, a verdict or an undo that isn't saved gets a warning in sight
     expect screen.expect_saved_or_warned(tab).size == 1
   }
 }
+
+test "at the end of a wide, low window, a row stays put though its change ends a warning" {
+  set_time_limit(120s)
+  screen = Screen { width: 1130, height: 500, is_touch: false }
+  tab = screen.open_after_joins(1)
+  tab.set_storage_full(true)
+  tab.press("j")
+  tab.scroll_by(css(".news"), 0.0, 1000.0)
+  wait(100ms)
+  expect tab.bounding_box(css("main")).y < 0.0
+  tab.set_storage_full(false)
+  screen.change_in_place(tab, "KC3 + piece 1318", "Reject")
+}
