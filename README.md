@@ -198,7 +198,7 @@ The rest is **only tested**:
   saved, or else a warning (warnings.tests). That's in sight and clear of the changed row, at each of
   the sizes below.
 - A row's menu by mouse, keyboard and touch, the news of a change, and that the row stays where it
-  is, in random changes at eight sizes of window (views/verdicts.tests).
+  is, in random changes at nine sizes of window (views/verdicts.tests).
 - That verdicts and undos don't scroll the queue (views/worklist.tests).
 - What the page shows. Two long sessions (long_sessions.tests) mix joins, rejections, picks, changes
   and undos of old verdicts, and reloads. After each of their 126 steps, they compare the table, the

@@ -42,7 +42,7 @@
 .desk.held { overflow-anchor: none; }
 
 /* More rows of choices take their room from the picture, so that the answers stay where they are. */
-.bench { grid-area: bench; display: grid; grid-template: minmax(14rem, 1fr) auto / minmax(0, 1fr); }
+.bench { grid-area: bench; display: grid; grid-template: minmax(0, 1fr) auto / minmax(0, 1fr); }
 .decision { display: grid; grid-template-columns: minmax(0, 1fr); gap: 0.55rem; padding: 0.8rem 1.1rem 0.5rem; border-top: 1px solid var(--border); }
 .news { margin: 0; min-height: 1.5em; font-size: 0.85rem; text-align: center; color: var(--muted-foreground); }
 
@@ -57,7 +57,11 @@
     height: auto;
   }
 
-  .bench { min-height: max(30rem, 74svh); border-bottom: 1px solid var(--border); }
+  .bench {
+    grid-template-rows: minmax(14rem, 1fr) auto;
+    min-height: max(30rem, 74svh);
+    border-bottom: 1px solid var(--border);
+  }
 
   /* While answers are being changed, the picture gives or takes whatever room the text needs. */
   .desk.held { height: var(--last-height); }

@@ -291,17 +291,15 @@ fn Screen.press(self, tab: BrowserTab, target: Str) {
 
 // Scrolls Verdicts to its end, and the page to this many pixels short of its own.
 fn Screen.scroll(self, tab: BrowserTab, short_by: F64) {
-  for (target, distance) in [
-    (".scroller", 100_000.0),
-    ("#diagram", 100_000.0),
-    ("#diagram", -short_by),
-  ] {
-    tab.scroll_by(css(target), 0.0, distance)
-    wait(100ms)
-  }
+  tab.scroll_by(css(".scroller"), 0.0, 100_000.0)
+  wait(100ms)
 
-  page = tab.bounding_box(css("main"))
-  expect page.y == 0.0 or (page.y + page.height).is_near(F64(@height) + short_by, 1.0)
+  // This wheel is turned over the heading, since a panel that scrolls would take it from the page.
+  tab.scroll_by(css("h1"), 0.0, -100_000.0)
+  distance = max(tab.bounding_box(css("main")).height - F64(@height) - short_by, 0.0)
+  tab.scroll_by(css("h1"), 0.0, distance)
+  wait(100ms)
+  expect tab.bounding_box(css("main")).y.is_near(-distance, 1.0)
 }
 
 // Changes a row's answer, and expects the row and its button to be where they were.
@@ -352,6 +350,7 @@ const screens = [
   Screen { width: 1024, height: 768 },
   Screen { width: 1000, height: 700, is_touch: false },
   Screen { width: 1130, height: 700, is_touch: false },
+  Screen { width: 1130, height: 500, is_touch: false },
 ]
 
 // The titles of the rows whose buttons can be pressed without scrolling.
