@@ -1,6 +1,10 @@
 import test_tabs { BoundingBox, BrowserTab, css, open_tab }
 import ../model
+import ../pages { open_after }
+import ../picture/clearance { gap_to_label, points_along }
+import ../tissue/anatomy { neurons }
 import ../tissue/specimen { first_specimen, generate }
+import ../tissue/vector { at }
 
 with test_tabs
 
@@ -61,6 +65,44 @@ test "the diagram has a wire for each connection, from its row's cell to its col
 
 fn widened(box: BoundingBox) -> BoundingBox {
   BoundingBox { x: box.x - 5.0, y: box.y - 5.0, width: box.width + 10.0, height: box.height + 10.0 }
+}
+
+fn number_of(tab: BrowserTab, selector: Str, attribute: Str) -> F64 {
+  tab.attribute(css(selector), attribute)?.to_float() else panic("there's no {attribute}")
+}
+
+fn cell(name: Str) -> Int {
+  neurons.find_where(it => it.name == name) else panic("no such cell")
+}
+
+// Expects a wire, as it's drawn, to leave some room between itself and a third cell's label.
+fn expect_clear(tab: BrowserTab, from: Str, to: Str, passed: Str) {
+  path = ".wire[data-from='{cell(from)}'][data-to='{cell(to)}'] path"
+  numbers = (tab.attribute(css(path), "d") else "").words().list().filter_map(it => it.to_float())
+  controls = List.filled_by(numbers.size / 2, i => at(numbers[2 * i], numbers[2 * i + 1], 0))
+  label = "#diagram > g:nth-child({cell(passed) + 1} of :has(rect)) rect"
+  center = at(number_of(tab, label, "x") + 18.0, number_of(tab, label, "y") + 8.0, 0)
+  room = number_of(tab, path, "stroke-width") / 2.0 + 2.0
+  expect points_along(controls).all(point => gap_to_label(point, center) > room)
+}
+
+test "the preview of MBO2 → APL doesn't run behind KC4" {
+  set_time_limit(120s)
+  tab = open_tab("/")
+  for key in ["j", "n"] { tab.press(key) }
+  expect tab.texts(css(".changes li")).has("MBO2 → APL +39 new")
+  expect_clear(tab, "MBO2", "APL", "KC4")
+}
+
+test "a mended specimen's wires don't run behind the labels in their way" {
+  set_time_limit(120s)
+  specimen = generate(first_specimen)
+  tab = open_after(specimen.candidates.filter(join => specimen.is_true(join)), :join)
+  expect tab.texts(css("#wired b")) == ["3,350"]
+  expect_clear(tab, "PN3", "LH3", "KC1")
+  expect_clear(tab, "MBO2", "LH1", "MBO1")
+  expect_clear(tab, "PN1", "KC2", "KC1")
+  expect_clear(tab, "PN1", "KC3", "KC2")
 }
 
 test "the list and its download have the table's connections" {
