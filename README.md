@@ -22,7 +22,8 @@ Chromium. It needs no server, and Node 22.15 or later to build.
 - **Judge.** Weigh the direction, thickness and distance, and then Join (J), Reject (R) or say Not
   sure (N). You can also pick any question in the queue, one of its rivals, or one that it leads to.
 - **Watch the wiring.** The table and the diagram mark in orange what the join would change. Click a
-  number to see that connection in 3D. List has the same figures to sort, search or download.
+  number to see that connection in 3D. List has the same figures to sort, search or download. In the
+  diagram, a wire never touches the label of any cell but its own two.
 - **Change your mind.** Undo (U) takes back the last verdict. In Verdicts, you can take back any
   one, or press its answer to change it. "Check my work", there, compares them with the cells as
   they were grown.
@@ -115,6 +116,8 @@ The ticket left these open:
   time limit would be safe on a slow machine. A browser that refuses IndexedDB is fine.
 - **A tab loses its place when another tab saves.** It leaves a picked question or a connection, and
   goes to the top of the queue.
+- **Wires cross each other,** and several may share a gap between two labels. One stops getting
+  thicker at about 640 synapses, so that it fits there. The table has the exact figures.
 - **On a phone, the news is out of sight of Verdicts,** since a change doesn't scroll the page.
 - **Reload any tab that was opened before answers could be changed.** It would leave out a Reject or
   Not sure that an older row's join rules out, and its next save would lose that verdict.
@@ -199,6 +202,8 @@ The rest is **only tested**:
   the sizes below.
 - A row's menu by mouse, keyboard and touch, the news of a change, and that the row stays where it
   is, in random changes at nine sizes of window (views/verdicts.tests).
+- That each of the diagram's 256 possible wires keeps clear of the other labels, at its thickest
+  (picture/circuit.tests).
 - That verdicts and undos don't scroll the queue (views/worklist.tests).
 - What the page shows. Two long sessions (long_sessions.tests) mix joins, rejections, picks, changes
   and undos of old verdicts, and reloads. After each of their 126 steps, they compare the table, the
@@ -216,7 +221,7 @@ change shows in about 30 to 70 ms, even with all 5,376 of a specimen's questions
 |-|-|
 | rules/ | Cells, verdicts, the wiring table, routes and the queue, with their claims |
 | tissue/ | Growing a specimen, breaking it, and choosing its candidates |
-| picture/ | The camera, the scenes and the canvas painter |
+| picture/ | The camera, the scenes, the canvas painter and the diagram's layout |
 | history.stet, notebook.stet | The Verdicts and Ruled out lists, and what's saved, with their claims |
 | session.stet, viewer.stet | The page's state |
 | views/ | The markup and its styles |

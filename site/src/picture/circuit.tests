@@ -3,7 +3,7 @@ import ./clearance { gap_to_label, points_along }
 
 fn points_of(from: Size, to: Size) -> List<Vector> {
   curve = curve_between(from, to)
-  points_along([curve.start, curve.bend, curve.end])
+  points_along([curve.start, curve.first_bend, curve.second_bend, curve.end])
 }
 
 test "every wire there could be, however thick, keeps clear of every other cell's label" {

@@ -1,5 +1,5 @@
 // The wiring table, drawn as a circuit.
-import ../picture/circuit { curve_between, places, thickness_for }
+import ../picture/circuit { Curve, curve_between, places, thickness_for }
 import ../picture/scene { ink_for }
 import ../rules/connections { Connection }
 import ../session
@@ -26,7 +26,7 @@ pub view Diagram() {
 
 view Wire(connection: Connection) {
   Connection { from, to, count, added } = connection
-  curve = curve_between(from, to)
+  Curve { start, first_bend, second_bend, end } = curve_between(from, to)
   thickness = thickness_for(count + added)
 
   <g
@@ -37,9 +37,9 @@ view Wire(connection: Connection) {
     style.color="hsl({ink_for(from).hue} 70% 66%)"
   >
     <path
-      d="M {curve.start.x} {curve.start.y} Q {curve.bend.x} {curve.bend.y} {curve.end.x} {curve.end.y}"
+      d="M {start.x} {start.y} C {first_bend.x} {first_bend.y} {second_bend.x} {second_bend.y} {end.x} {end.y}"
       stroke-width={thickness}
     />
-    <circle cx={curve.end.x} cy={curve.end.y} r={1.0 + 0.6 * thickness}/>
+    <circle cx={end.x} cy={end.y} r={1.0 + 0.6 * thickness}/>
   </g>
 }
