@@ -6,13 +6,18 @@ at a time. It looks up to three joins ahead, and asks first about the one that l
 wiring for each verdict.
 
 It's written in Stet, whose web pages are experimental. It has only been tried in
-Chromium. It needs no server, and Node 22.15 or later to build.
+Chromium. It needs Node 22.15 or later to build.
 
     stet run --watch     # serves it at http://127.0.0.1:8080
     stet test            # most page tests need Chromium
-    stet test --scripts  # also tries a crash, and needs Python 3.10 or later
+    stet test --scripts  # also tries crashes, and needs Python 3.10 or later
     stet prove
     stet release         # writes the site to site/dist
+
+It has no server of its own, so any host of plain files will do. **Put the files of site/dist at the
+top of a web site,** so that the page's address is like https://example.org/. From a folder of a
+site, or opened as a file, it shows only a message. Verdicts belong to that address, and don't follow
+the site to another.
 
 ## Using it
 
@@ -30,16 +35,17 @@ Chromium. It needs no server, and Node 22.15 or later to build.
 
 Verdicts are saved in the browser, for each of 9,999 specimens, and outlast a crash. All tabs show
 the same specimen. If another tab has just settled the question that you answer, its verdict stands,
-and the page says so. Saved text that can't be read gets a warning, until the next save sets it aside
-as "notebook.unread".
+and the page says so. Saved text that can't be read gets a warning, until the next save sets it
+aside as "notebook.unread".
 
 **When a verdict or a change fails to save, a warning is in sight,** until a save works. It stands
-above the answers. While those are scrolled away it also floats at the top of the screen, or at the
+above the answers. While it's scrolled away, a copy floats at the top of the screen, or at the
 bottom if it might cover the row that was just changed.
 
-**Nothing that's done while the page opens loses a verdict.** After a crash, the newest verdicts come
-back a moment after the page appears. So until the browser has been asked for them, an answer, an
-undo, a change, Start over and opening another specimen are all ignored, and the news says so.
+**Nothing that's done while the page opens loses a verdict.** After a crash, the newest verdicts
+come back a moment after the page appears. Until they have, or the browser has said that there are
+none, an answer, an undo, a change, Start over and opening another specimen are all ignored. The news
+says so, until any verdicts come back.
 
 ## The order of the queue
 
@@ -123,6 +129,11 @@ The ticket left these open:
   Not sure that an older row's join rules out, and its next save would lose that verdict.
 - **A triple click answers two questions.** Only the second click is ignored, since ignoring the
   rest would stall someone who clicks twice a second on purpose.
+- **On a phone, tapping the queue's row for the question that's already on show** doesn't scroll up
+  to it, as any other row does.
+- **On a phone held sideways,** the question and its answers don't fit on the screen together.
+- **After an undo, the news may say that "a later join" rules the question out,** though that join
+  is an older verdict which was changed since.
 
 ## The rules, and how they're checked
 
@@ -170,7 +181,7 @@ These are **proved**, for any pieces, candidates and verdicts. The files are in 
 Where the proofs stop:
 
 - **Nothing else is proved about the browser's storage.** A crash, a second tab or full storage can still
-  lose verdicts, of any specimen. See Limits, and REVIEWS.md.
+  lose verdicts, of any specimen. See Limits.
 - Apart from those last two, the proofs are about functions, and not the page. It's only tested that
   the page gives them the right values, shows their answers, saves after each change and drops
   verdicts in no other way.
@@ -198,8 +209,8 @@ The rest is **only tested**:
 - Two tabs. Unless its own last save failed, a tab takes in what another has saved before it gives,
   changes or undoes a verdict.
 - Full storage and damaged text. Through a mix of both, the page shows as many verdicts as are
-  saved, or else a warning (warnings.tests). That's in sight and clear of the changed row, at each of
-  the sizes below.
+  saved, or else a warning (warnings.tests). The one for a failed save is in sight, and clear of
+  the changed row, at nine sizes of window (views/verdicts.tests).
 - A row's menu by mouse, keyboard and touch, the news of a change, and that the row stays where it
   is, in random changes at nine sizes of window (views/verdicts.tests).
 - That each of the diagram's 256 possible wires keeps clear of the other labels, at its thickest
@@ -237,5 +248,6 @@ It leaves these parts:
 - extra/undo only steps back in order, and here any verdict can be undone.
 - extra/zoomable is for a flat picture, and this one turns in 3D.
 - A row's answer is a Menu and not a Select, which takes U and the other keys while it has the focus.
-- widgets/toasts would pile up at a verdict a second, so there's one line of news.
+- widgets/toasts would pile up at a verdict a second, so there's one line of news. A toast could also
+  cover a changed row, so the warning floats by itself.
 - extra/panes lays its panes in one line, and these three go into two rows on a tablet.

@@ -37,12 +37,12 @@ pub live warning: Text? = if @is_unsaved {
   none
 }
 
-// After a crash, the page opens with an older notebook, and Stet puts the newest back a moment
-// later.
+// After a crash, the page opens with an older notebook. Stet puts the newest back a moment later.
 pub var is_opening = true
 
 task finish_opening {
-  // Nothing says when that's done if there's nothing to put back, but a read of files waits for it.
+  // Stet doesn't say when it has found nothing to put back, but a read of any file waits until it
+  // has looked. test/slow_opening.py checks that.
   _ = await Storage.get_file("notebook")
   @is_opening = false
 }
