@@ -66,7 +66,7 @@ def saved_verdicts(tab):
 
 
 def note_storage(tab):
-    time.sleep(0.5)  # Stet makes its copy a moment after a save.
+    time.sleep(1)  # Stet makes its copy a moment after a save.
     return tab.run("JSON.stringify(localStorage)")
 
 

@@ -465,3 +465,27 @@ test "at the end of a wide, low window, a row stays put though its change ends a
   tab.set_storage_full(false)
   screen.change_in_place(tab, "KC3 + piece 1318", "Reject")
 }
+
+test "on a phone held sideways, the warning makes way for a row at the top of the screen" {
+  set_time_limit(120s)
+  screen = Screen { width: 667, height: 375 }
+  tab = screen.open_after_joins(3)
+  tab.set_storage_full(true)
+  screen.scroll(tab, 0.0)
+  screen.change_in_place(tab, "PN2 + piece 814", "Reject")
+  (row, warnings) =
+    (tab.bounding_box(css(row_of("PN2 + piece 814"))), screen.warnings_in_sight(tab))
+  expect row.y < 50.0 and warnings.size == 1 and not warnings[0].overlaps(row)
+}
+
+test "the heights that a change holds are let go when the window's width changes" {
+  set_time_limit(120s)
+  screen = Screen { width: 1440, height: 900, is_touch: false }
+  tab = screen.open_after_joins(3)
+  screen.change_in_place(tab, "KC3 + piece 1318", "Reject")
+  tab.resize(800, 900)
+  wait(100ms)
+  panels = tab.bounding_boxes(css("#bench, .wiring")).map(it => it.height)
+  tab.reload()
+  expect tab.bounding_boxes(css("#bench, .wiring")).map(it => it.height) == panels
+}
