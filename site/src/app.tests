@@ -1,6 +1,9 @@
 import test_tabs { BrowserTab, css, open_tab, role }
 import ./model
-import ./pages { open_at }
+import ./testing/pages { open_at }
+import ./testing/steps {
+  open_pile, outcomes, pick_title, shown_news, shown_question, shown_stake, shown_wired,
+}
 import ./tissue/specimen { first_specimen, generate }
 
 with test_tabs
@@ -9,7 +12,7 @@ test "the first question is the one that would wire the most" {
   specimen = generate(first_specimen)
   gain = model.queue(specimen, [])[0].gain
   tab = open_tab("/")
-  expect tab.texts(css("#stake")) == ["Joining them would wire {gain} synapses."]
+  expect shown_stake(tab) == "Joining them would wire {gain} synapses."
   expect tab.texts(css("#wired")) == ["{model.wired(specimen, [])} of 3,350 synapses wired"]
   expect tab.texts(css("#loose")) == ["2,257 loose pieces"]
   expect tab.value(css("progress")) == "310" and tab.attribute(css("progress"), "max") == "3350"
@@ -18,7 +21,7 @@ test "the first question is the one that would wire the most" {
 // The ends are 1.21 µm apart with radii of 0.247 and 0.222, and the sharper turn's cosine is 0.954.
 test "the evidence is that of the two ends in the question" {
   tab = open_tab("/")
-  expect tab.texts(css("#question")) == ["Does piece 1057 continue KC1?"]
+  expect shown_question(tab) == "Does piece 1057 continue KC1?"
   expect tab.texts(css(".reading")) == ["18° turn", "90% alike", "1.2 µm gap"]
   expect tab.texts(css(".rating")) == ["good", "good", "good"]
 
@@ -36,8 +39,8 @@ test "joining wires the synapses that it promised, and says what it ruled out" {
   tab.click("Join")
   expect tab.texts(css("#wired")) == ["{310 + 166} of 3,350 synapses wired"]
   expect tab.texts(css("#loose")) == ["2,256 loose pieces"]
-  expect tab.texts(css(".news"))
-    == ["Joined piece 1057 to KC1: 166 synapses wired, 3 other questions ruled out."]
+  expect shown_news(tab)
+    == "Joined piece 1057 to KC1: 166 synapses wired, 3 other questions ruled out."
 }
 
 test "any other answer wires nothing, and moves on to the piece's rival" {
@@ -47,8 +50,8 @@ test "any other answer wires nothing, and moves on to the piece's rival" {
   ] {
     tab = open_tab("/", browser: answer)
     tab.click(answer)
-    expect tab.texts(css(".news")) == [news]
-    expect tab.texts(css("#question")) == ["Does piece 1057 continue KC3?"]
+    expect shown_news(tab) == news
+    expect shown_question(tab) == "Does piece 1057 continue KC3?"
     expect tab.texts(css("#wired")) == ["310 of 3,350 synapses wired"]
   }
 }
@@ -66,10 +69,10 @@ test "keys answer and undo, and one that's held down answers once" {
   tab.key_up("j")
   tab.press("r")
   tab.press("n")
-  tab.click(css(".piles span", text: "Verdicts"))
-  expect tab.texts(css("#verdicts .outcome")) == ["Not sure", "Rejected", "Joined"]
+  open_pile(tab, :verdicts)
+  expect outcomes(tab) == ["Not sure", "Rejected", "Joined"]
   for _ in 0..4 { tab.press("u") }
-  expect tab.texts(css("#wired b")) == ["310"] and tab.is_disabled("Undo")
+  expect shown_wired(tab) == "310" and tab.is_disabled("Undo")
   tab.press("3")
   expect tab.attribute("Brain", "aria-pressed") == "true"
 }
@@ -120,7 +123,7 @@ test "a phone shows the picture and the answers at once, with nothing cut off" {
   join = tab.bounding_box(role(:button, "Join"))
   expect join.y + join.height <= 667.0 and tab.bounding_box(css("#picture")).height >= 280.0
 
-  tab.click(css("#queue .title", text: "KC3 + piece 1318"))
+  pick_title(tab, "KC3 + piece 1318")
   expect tab.bounding_box(css("#question")).y >= 0.0
 }
 

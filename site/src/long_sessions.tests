@@ -2,11 +2,15 @@
 // each step.
 import json
 import random { Rng }
-import test_tabs { BrowserTab, css, open_blank_tab, wait }
+import test_tabs { BrowserTab, css, open_blank_tab }
 import ./model { Row }
 import ./notebook { Entry, Notebook, SpecimenNumber }
 import ./rules/cells { Join }
 import ./rules/review { Answer }
+import ./testing/steps {
+  leads_to, open_pile, pick_row, pile_sizes, reach_row, shown_question, shown_stake, shown_table,
+  shown_wired,
+}
 import ./tissue/anatomy { neurons }
 import ./tissue/specimen { Specimen, generate }
 
@@ -45,29 +49,6 @@ fn Expected.ruled_out(self) -> List<Join> {
   @specimen.candidates.filter(it => not elsewhere.has(it)).sorted_by(it => not were_open.has(it))
 }
 
-table Pile  | label: Str  | list: Str    | row_height: F64 {
-  queue     | "Queue"     | "#queue"     | 36.0
-  ruled_out | "Ruled out" | "#ruled-out" | 50.0
-  verdicts  | "Verdicts"  | "#verdicts"  | 50.0
-}
-
-fn open_pile(tab: BrowserTab, pile: Pile) { tab.click(css(".piles span", text: pile.label)) }
-
-// Only the rows in sight are drawn, so this scrolls to the row before it gives its selector.
-fn row(tab: BrowserTab, pile: Pile, index: Int) -> Text {
-  // A list that's drawn whole doesn't number its rows.
-  place = index + 1
-  selector =
-    "{pile.list} li:is([aria-posinset='{place}'], :not([aria-posinset]):nth-of-type({place}))"
-  if tab.count(css(selector)) == 0 {
-    tab.scroll_by(css(".scroller"), 0.0, -1_000_000.0)
-    tab.scroll_by(css(".scroller"), 0.0, F64(index) * pile.row_height)
-    wait(50ms)
-  }
-
-  selector
-}
-
 // The first few rows of a list, its last, and one at random.
 fn rows_to_read(size: Int, edit rng: Rng) -> List<Int> {
   if size == 0 { return [] }
@@ -76,13 +57,12 @@ fn rows_to_read(size: Int, edit rng: Rng) -> List<Int> {
 
 fn expect_figures(tab: BrowserTab, expected: Expected) {
   (specimen, joins) = (expected.specimen, expected.joins())
-  shown =
-    tab.texts(css(".matrix tbody td")).map(it => if it == "" { 0 } else { it.to_int() else -1 })
+  shown = shown_table(tab)
   expect shown == model.table(specimen, joins) and shown.sum() == specimen.synapses.size
-  expect tab.texts(css("#wired b")) == [model.wired(specimen, joins).with_commas()]
+  expect shown_wired(tab) == model.wired(specimen, joins).with_commas()
   loose = model.labels(specimen, joins).count(label => label >= model.body_count)
   expect tab.texts(css("#loose b")) == [loose.with_commas()]
-  expect tab.texts(css(".piles b"))
+  expect pile_sizes(tab)
     == [expected.queue.size, expected.ruled_out().size, expected.verdicts.size].map(
       it => it.with_commas()
     )
@@ -93,11 +73,11 @@ fn expect_question(tab: BrowserTab, expected: Expected) {
   Row { join, gain, route, total } = expected.question()
   title = model.title(specimen, joins, join)
   (cell, piece) = title.cut_text(" + ")
-  expect tab.texts(css("#question")) == ["Does {piece else ""} continue {cell}?"]
+  expect shown_question(tab) == "Does {piece else ""} continue {cell}?"
   expect tab.texts(css("#stake b"))
     == if gain == 0 { [] } else { [gain.with_noun("synapse", "synapses")] }
 
-  (_, promise) = tab.texts(css("#stake"))[0].cut_text(" With ")
+  (_, promise) = shown_stake(tab).cut_text(" With ")
   more = if route.size == 2 { "1 more join" } else { "2 more joins" }
   expect promise
     == if route.size == 1 {
@@ -106,7 +86,7 @@ fn expect_question(tab: BrowserTab, expected: Expected) {
       some("{more}, it could wire {total.with_commas()} in all.")
     }
 
-  expect tab.texts(css(".leads button")) == route[1..].map(it => model.title(specimen, joins, it))
+  expect leads_to(tab) == route[1..].map(it => model.title(specimen, joins, it))
   expect total == model.wired(specimen, joins + route) - model.wired(specimen, joins)
 
   (a, b) = (specimen.ends[join.a.id], specimen.ends[join.b.id])
@@ -150,7 +130,7 @@ fn expect_queue(tab: BrowserTab, expected: Expected, edit rng: Rng) {
   open_pile(tab, :queue)
   for index in rows_to_read(expected.queue.size, edit rng) {
     question = expected.queue[index]
-    at = row(tab, :queue, index)
+    at = reach_row(tab, :queue, index + 1)
     expect tab.texts(css("{at} .title, {at} .gain"))
       == [model.title(expected.specimen, expected.joins(), question.join), question.figure()]
     expect tab.texts(css("{at} .moved")) == movement(expected.queue_before, question)
@@ -161,7 +141,7 @@ fn expect_ruled_out(tab: BrowserTab, expected: Expected, edit rng: Rng) {
   (specimen, joins, ruled_out) = (expected.specimen, expected.joins(), expected.ruled_out())
   open_pile(tab, :ruled_out)
   for index in rows_to_read(ruled_out.size, edit rng) {
-    at = row(tab, :ruled_out, index)
+    at = reach_row(tab, :ruled_out, index + 1)
     expect tab.texts(css("{at} .title, {at} small")) == [
       model.full_title(specimen, joins, ruled_out[index]),
       model.reason_against(specimen, joins, ruled_out[index]),
@@ -180,7 +160,7 @@ fn expect_verdicts(tab: BrowserTab, expected: Expected, edit rng: Rng) {
   for age in rows_to_read(expected.verdicts.size, edit rng) {
     index = expected.verdicts.size - 1 - age
     Given { join, answer } = expected.verdicts[index]
-    at = row(tab, :verdicts, age)
+    at = reach_row(tab, :verdicts, age + 1)
     expect tab.texts(css("{at} .title, {at} .outcome")) == [
       model.verdict_title(expected.specimen, joins_among(expected.verdicts[..index]), join),
       outcome_of(answer),
@@ -210,7 +190,7 @@ fn change_old(tab: BrowserTab, edit expected: Expected, edit rng: Rng) {
   given = copy expected.verdicts[index]
   answer = Answer.all.filter(it => it != given.answer)[rng.below(2)]
   open_pile(tab, :verdicts)
-  tab.click(css("{row(tab, :verdicts, count - 1 - index)} .answer"))
+  tab.click(css("{reach_row(tab, :verdicts, count - index)} .answer"))
   tab.click(css("[role=menuitemradio]:nth-of-type({Int(answer) + 1})"))
 
   is_refused =
@@ -233,7 +213,7 @@ fn take_step(tab: BrowserTab, edit expected: Expected, step: Step, edit rng: Rng
     :pick_high | :pick_anywhere => {
       index = rng.below(if step == :pick_high { 12 } else { expected.queue.size })
       open_pile(tab, :queue)
-      tab.click(css("{row(tab, :queue, index)} button"))
+      pick_row(tab, index + 1)
       expected.picked = expected.queue[index].join
     }
     :undo_last => {
@@ -246,7 +226,7 @@ fn take_step(tab: BrowserTab, edit expected: Expected, step: Step, edit rng: Rng
       if expected.verdicts.is_empty() { return }
       age = rng.below(expected.verdicts.size)
       open_pile(tab, :verdicts)
-      tab.click(css("{row(tab, :verdicts, age)} [aria-label^=Undo]"))
+      tab.click(css("{reach_row(tab, :verdicts, age + 1)} [aria-label^=Undo]"))
       expected.picked = expected.verdicts.remove(expected.verdicts.size - 1 - age).join
       expected.requeue()
     }

@@ -1,112 +1,100 @@
 // What the page shows of routes, on the cases that the owner worked out.
-import test_tabs { BrowserTab, css, open_tab, wait }
-import ./pages { open_with }
+import test_tabs { BrowserTab, css, open_tab }
+import ./testing/pages { open_with }
+import ./testing/steps {
+  leads_to, pick_row, pick_title, queue_button, queue_text, shown_question, shown_stake,
+  shown_wired,
+}
 
 with test_tabs
 
 fn open_specimen_1() -> BrowserTab { open_with(`{"open": 1, "entries": []}`) }
 
-// Rows count from 1. Only those in sight are drawn, so this scrolls to the row first.
-fn row(tab: BrowserTab, place: Int) -> Text {
-  selector = css("#queue li[aria-posinset='{place}'] button")
-  if tab.count(selector) == 0 {
-    tab.scroll_by(css(".scroller"), 0.0, -1_000_000.0)
-    tab.scroll_by(css(".scroller"), 0.0, F64(place - 1) * 36.0)
-    wait(50ms)
-  }
-
-  selector
-}
-
-fn text_of_row(tab: BrowserTab, place: Int) -> Text { tab.texts(row(tab, place))[0] }
-fn stake(tab: BrowserTab) -> Text { tab.texts(css("#stake"))[0] }
-fn leads_to(tab: BrowserTab) -> List<Text> { tab.texts(css(".leads button")) }
-fn wired(tab: BrowserTab) -> Text { tab.texts(css("#wired b"))[0] }
-
 test "routes rank below larger single joins, and of equals the larger own join is first" {
   tab = open_tab("/")
-  expect List.filled_by(13, i => text_of_row(tab, i + 1)) == [
+  expect List.filled_by(13, i => queue_text(tab, i + 1)) == [
     "KC1 + piece 1057 +166", "KC3 + piece 1057 +166", "MBO2 + piece 1057 +166",
     "KC3 + piece 1318 +118", "MBO2 + piece 1318 +118", "KC1 + piece 1318 +118",
     "PN2 + piece 814 +100", "PN1 + piece 814 +100", "PN3 + piece 814 +100", "KC1 + piece 814 +100",
     "LH3 + piece 669 +166 in 2", "MBO1 + piece 1082 +166 in 2", "MBO2 + piece 1691 +73",
   ]
-  expect not tab.is_visible("Leads to") and stake(tab) == "Joining them would wire 166 synapses."
-  expect tab.attribute(row(tab, 12), "style") == "background-size: 50% 2px;"
+  expect not tab.is_visible("Leads to")
+    and shown_stake(tab) == "Joining them would wire 166 synapses."
+  expect tab.attribute(queue_button(12), "style") == "background-size: 50% 2px;"
 
-  tab.click(row(tab, 11))
+  pick_row(tab, 11)
   expect tab.is_visible("Leads to") and tab.texts(css("#stake b")) == ["66 synapses"]
 }
 
 test "a scrap's route isn't previewed, and is lost when its prize is joined elsewhere" {
   set_time_limit(120s)
   tab = open_tab("/")
-  tab.click(row(tab, 12))
-  expect stake(tab)
+  pick_row(tab, 12)
+  expect shown_stake(tab)
     == "Joining them wouldn’t wire any synapses yet. With 1 more join, it could wire 166 in all."
   expect leads_to(tab) == ["piece 1057 + piece 1082"] and tab.count(css(".changing")) == 0
 
-  tab.click(row(tab, 1))
+  pick_row(tab, 1)
   tab.click("Join")
-  expect wired(tab) == "476"
-  expect text_of_row(tab, 3765) == "MBO1 + piece 1082 ▼ 83 +0"
+  expect shown_wired(tab) == "476"
+  expect queue_text(tab, 3765) == "MBO1 + piece 1082 ▼ 83 +0"
 }
 
 test "joining a route's first question wires its own part, and brings up the next" {
   set_time_limit(120s)
   tab = open_specimen_1()
-  expect wired(tab) == "275" and text_of_row(tab, 8) == "PN3 + piece 792 +231 in 2"
-  tab.click(row(tab, 8))
+  expect shown_wired(tab) == "275" and queue_text(tab, 8) == "PN3 + piece 792 +231 in 2"
+  pick_row(tab, 8)
   expect tab.texts(css("#stake b")) == ["82 synapses"]
     and leads_to(tab) == ["piece 792 + piece 860"]
   tab.click("Join")
   expect tab.has_text(css(".news"), "Joined piece 792 to PN3: 82 synapses wired")
-  expect wired(tab) == "357" and text_of_row(tab, 1) == "PN3 + piece 860 ▲ 149 +149"
+  expect shown_wired(tab) == "357" and queue_text(tab, 1) == "PN3 + piece 860 ▲ 149 +149"
   tab.click("Join")
-  expect wired(tab) == "506"
+  expect shown_wired(tab) == "506"
 }
 
 test "a later question that's rejected or set aside leaves the route, until that's undone" {
   set_time_limit(120s)
   tab = open_specimen_1()
   for answer in ["Reject", "Not sure"] {
-    tab.click(row(tab, 8))
+    pick_row(tab, 8)
     tab.click(css(".leads button", text: "piece 792 + piece 860"))
-    expect tab.texts(css("#question")) == ["Does piece 860 continue piece 792?"]
+    expect shown_question(tab) == "Does piece 860 continue piece 792?"
     tab.click(answer)
-    expect wired(tab) == "275" and text_of_row(tab, 8) == "PN3 + piece 792 ▼ 2 +228 in 2"
-    tab.click(row(tab, 8))
+    expect shown_wired(tab) == "275" and queue_text(tab, 8) == "PN3 + piece 792 ▼ 2 +228 in 2"
+    pick_row(tab, 8)
     expect leads_to(tab) == ["piece 440 + piece 792"]
     tab.click("Undo")
-    expect text_of_row(tab, 8) == "PN3 + piece 792 ▲ 2 +231 in 2"
+    expect queue_text(tab, 8) == "PN3 + piece 792 ▲ 2 +231 in 2"
   }
 }
 
 test "a route of three wires what it promised, and the keyboard can pick along it" {
   set_time_limit(120s)
   tab = open_specimen_1()
-  expect text_of_row(tab, 10) == "PN2 + piece 492 +326 in 3"
-  tab.click(row(tab, 10))
-  expect stake(tab)
+  expect queue_text(tab, 10) == "PN2 + piece 492 +326 in 3"
+  pick_row(tab, 10)
+  expect shown_stake(tab)
     == "Joining them would wire 80 synapses. With 2 more joins, it could wire 326 in all."
   expect leads_to(tab) == ["piece 492 + piece 578", "piece 578 + piece 860"]
 
   for title in ["piece 578 + piece 860", "piece 492 + piece 578"] {
     tab.press_in(css(".leads button", text: title), "enter")
     tab.press("j")
-    expect wired(tab) == "275"
-    tab.click(css("#queue .title", text: "PN2 + piece 492"))
+    expect shown_wired(tab) == "275"
+    pick_title(tab, "PN2 + piece 492")
   }
 
   tab.click("Join")
-  expect wired(tab) == "601"
+  expect shown_wired(tab) == "601"
 }
 
 test "a route's total includes the synapses between its own pieces" {
   set_time_limit(120s)
   tab = open_tab("/")
-  expect text_of_row(tab, 238) == "ORN1 + piece 18 +5 in 2"
-  tab.click(row(tab, 238))
+  expect queue_text(tab, 238) == "ORN1 + piece 18 +5 in 2"
+  pick_row(tab, 238)
   expect tab.texts(css("#stake b")) == ["2 synapses"] and leads_to(tab) == ["piece 18 + piece 376"]
 }
 
@@ -114,7 +102,7 @@ test "a phone shows a route of three, the two ends and the answers at once" {
   set_time_limit(120s)
   tab = open_specimen_1()
   tab.resize(375, 667)
-  tab.click(css("#queue .title", text: "PN2 + piece 492"))
+  pick_title(tab, "PN2 + piece 492")
   expect not tab.overflows_horizontally(css("html")) and leads_to(tab).size == 2
   for box in tab.bounding_boxes(css("#question, .leads button, .answers button")) {
     expect box.y >= 0.0 and box.y + box.height <= 667.0 and box.x + box.width <= 375.0
@@ -130,7 +118,7 @@ test "a row has room for its title beside a route and an arrow" {
   tab = open_tab("/")
   tab.click("Join")
   tab.click("Undo")
-  expect text_of_row(tab, 12) == "MBO1 + piece 1082 ▲ 83 +166 in 2"
+  expect queue_text(tab, 12) == "MBO1 + piece 1082 ▲ 83 +166 in 2"
   for (width, height) in [(1130, 900), (720, 1100), (320, 568)] {
     tab.resize(width, height)
     expect not tab.overflows_horizontally(css("#queue .title", text: "MBO1 + piece 1082"))

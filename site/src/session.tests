@@ -1,11 +1,13 @@
-import test_tabs { BrowserTab, TabStorageArea, css, open_blank_tab, open_tab, role }
-import ./pages { open_after, open_with }
+import test_tabs { BrowserTab, TabStorageArea, css, open_tab, role }
 import ./rules/cells { End }
+import ./testing/pages { open_after, open_with }
+import ./testing/steps {
+  change, open_pile, outcomes, queue_titles, shown_news, shown_question, shown_wired, verdict_count,
+  verdict_titles,
+}
 import ./tissue/specimen { first_specimen }
 
 with test_tabs
-
-fn verdict_count(tab: BrowserTab) -> Text { tab.texts(css(".piles b"))[2] }
 
 fn open_specimen(tab: BrowserTab, from: Int, to: Int) {
   tab.click("Specimen {from}")
@@ -17,11 +19,11 @@ test "verdicts outlast a reload, and can still be undone" {
   set_time_limit(120s)
   tab = open_tab("/")
   for answer in ["Join", "Not sure", "Reject", "Join", "Undo"] { tab.click(answer) }
-  queue = tab.texts(css("#queue .title"))
+  queue = queue_titles(tab)
   tab.reload()
-  expect tab.texts(css("#queue .title")) == queue and tab.texts(css("#wired b")) == ["476"]
+  expect queue_titles(tab) == queue and shown_wired(tab) == "476"
   for _ in 0..3 { tab.click("Undo") }
-  expect tab.is_disabled("Undo") and tab.texts(css("#wired b")) == ["310"]
+  expect tab.is_disabled("Undo") and shown_wired(tab) == "310"
 }
 
 // Each specimen's first verdict is on two twigs that pass.
@@ -39,15 +41,14 @@ const saved_by_first_version = """
 test "verdicts that the first version saved still mean what they did" {
   set_time_limit(120s)
   tab = open_with(saved_by_first_version, area: :local)
-  tab.click(css(".piles span", text: "Verdicts"))
-  expect tab.texts(css("#verdicts .title")) == ["KC2 + piece 1252", "KC3 + piece 813"]
-  expect tab.texts(css("#verdicts .outcome")) == ["Not sure", "Joined"]
+  open_pile(tab, :verdicts)
+  expect verdict_titles(tab) == ["KC2 + piece 1252", "KC3 + piece 813"]
+  expect outcomes(tab) == ["Not sure", "Joined"]
   expect tab.texts(css("#wired")) == ["{223 + 109} of 3,584 synapses wired"]
 
   open_specimen(tab, 9999, 4)
-  expect tab.texts(css("#verdicts .title"))
-    == ["KC1 + piece 1057", "KC3 + piece 1057", "MBO2 + piece 1318"]
-  expect tab.texts(css("#verdicts .outcome")) == ["Joined", "Rejected", "Not sure"]
+  expect verdict_titles(tab) == ["KC1 + piece 1057", "KC3 + piece 1057", "MBO2 + piece 1318"]
+  expect outcomes(tab) == ["Joined", "Rejected", "Not sure"]
   expect tab.texts(css("#wired")) == ["{310 + 166} of 3,350 synapses wired"]
 }
 
@@ -81,9 +82,9 @@ test "two tabs build on each other's verdicts" {
   (one, other) = (open_tab("/"), open_tab("/"))
   one.click("Join")
   other.click("Join")
-  expect one.texts(css("#wired b")) == ["{310 + 166 + 118}"] and verdict_count(one) == "2"
+  expect shown_wired(one) == "{310 + 166 + 118}" and verdict_count(one) == "2"
   one.click("Undo")
-  expect other.texts(css("#wired b")) == ["476"]
+  expect shown_wired(other) == "476"
 }
 
 // A busy or frozen tab can get a key or a click before it gets word of what another tab saved.
@@ -98,7 +99,7 @@ fn save_unheard(tab: BrowserTab, open: Int, entries: Str) {
 
 fn expect_verdicts(tab: BrowserTab, expected: List<Text>) {
   for _ in 0..2 {
-    tab.click(css(".piles span", text: "Verdicts"))
+    open_pile(tab, :verdicts)
     expect tab.texts(css("#verdicts .title, #verdicts .outcome")) == expected
     tab.reload()
   }
@@ -129,7 +130,7 @@ test "an answer to a question that another tab has settled isn't given to the ne
   tab = open_tab("/")
   save_unheard(tab, 4, `{"a": 3519, "b": 3520, "answer": "reject"}`)
   tab.click("Join")
-  expect tab.texts(css(".news")) == ["Another tab got there first, so that changed nothing."]
+  expect shown_news(tab) == "Another tab got there first, so that changed nothing."
   expect_verdicts(tab, ["KC1 + piece 1057", "Rejected"])
 }
 
@@ -140,14 +141,8 @@ test "an undo that another tab has made already takes back nothing more" {
   tab.click("Join")
   save_unheard(tab, 4, `{"a": 3519, "b": 3520, "answer": "join"}`)
   tab.click("Undo")
-  expect tab.texts(css(".news")) == ["Another tab got there first, so that changed nothing."]
+  expect shown_news(tab) == "Another tab got there first, so that changed nothing."
   expect_verdicts(tab, ["KC1 + piece 1057", "Joined"])
-}
-
-fn change_oldest(tab: BrowserTab, label: Str) {
-  tab.click(css(".piles span", text: "Verdicts"))
-  tab.click(css("[aria-label$='change KC1 + piece 1057']"))
-  tab.click(role(:menuitemradio, label))
 }
 
 test "a change doesn't write over a verdict that its tab hadn't heard of" {
@@ -155,7 +150,8 @@ test "a change doesn't write over a verdict that its tab hadn't heard of" {
   tab = open_tab("/")
   tab.click("Join")
   save_unheard(tab, 4, `{"a": 3519, "b": 3520, "answer": "join"}, ` + other_tabs_join)
-  change_oldest(tab, "Reject")
+  open_pile(tab, :verdicts)
+  change(tab, "KC1 + piece 1057", "Reject")
   expect tab.has_text(css(".news"), "Changed to Reject: 166 synapses loose again")
   expect_verdicts(tab, ["KC3 + piece 1318", "Joined", "KC1 + piece 1057", "Rejected"])
 }
@@ -172,13 +168,14 @@ test "a change gives way to another tab's change, undo or rival join" {
       ["Joined", "Rejected"],
     ),
   ]
-  for (entries, expected_news, outcomes) in cases {
+  for (entries, expected_news, expected_outcomes) in cases {
     tab = open_tab("/", browser: "with {entries.size}")
     tab.click("Reject")
     save_unheard(tab, 4, entries)
-    change_oldest(tab, "Join")
-    expect tab.texts(css(".news")) == [expected_news]
-    expect tab.texts(css("#verdicts .outcome")) == outcomes
+    open_pile(tab, :verdicts)
+    change(tab, "KC1 + piece 1057", "Join")
+    expect shown_news(tab) == expected_news
+    expect outcomes(tab) == expected_outcomes
   }
 }
 
@@ -213,7 +210,7 @@ test "another specimen opens at its top question, and not on the last one's conn
   tab = open_tab("/")
   tab.click("ORN1 → PN2: 15 synapses")
   open_specimen(tab, 4, 9999)
-  expect tab.texts(css("#question")) == ["Does piece 1252 continue KC2?"]
+  expect shown_question(tab) == "Does piece 1252 continue KC2?"
 }
 
 test "a specimen number that's blank or out of range can't be opened" {
@@ -267,8 +264,7 @@ test "starting over spares the verdicts that another tab has given since it aske
   other.click("Join")
   expect one.is_visible("Erase your 1 verdict on specimen 4?")
   one.click("Erase")
-  expect one.texts(css(".news"))
-    == ["Erased those verdicts, but kept 1 that another tab has given since."]
+  expect shown_news(one) == "Erased those verdicts, but kept 1 that another tab has given since."
   expect_verdicts(other, ["KC3 + piece 1318", "Joined"])
 }
 
@@ -304,8 +300,8 @@ test "verdicts that couldn't be saved are saved with the next one that can be" {
   tab.set_storage_full(false)
   tab.press("n")
   tab.reload()
-  tab.click(css(".piles span", text: "Verdicts"))
-  expect tab.texts(css("#verdicts .outcome")) == ["Not sure", "Rejected", "Joined", "Joined"]
+  open_pile(tab, :verdicts)
+  expect outcomes(tab) == ["Not sure", "Rejected", "Joined", "Joined"]
 }
 
 test "the page warns for as long as verdicts aren't being saved" {

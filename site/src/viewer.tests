@@ -1,6 +1,7 @@
 import test_tabs { BrowserTab, css, open_blank_tab, open_tab, wait }
 import ./model
 import ./rules/cells { Cells }
+import ./testing/steps { pick_title, shown_question }
 import ./tissue/specimen { first_specimen, generate }
 
 with test_tabs
@@ -54,7 +55,7 @@ fn colors_around_gap(tab: BrowserTab) -> List<Seen> {
 test "a question that's picked is drawn as it is when its turn comes" {
   set_time_limit(120s)
   tab = open_still()
-  tab.click(css("#queue .title", text: "KC3 + piece 1318"))
+  pick_title(tab, "KC3 + piece 1318")
   wait(50ms)
   picked = colors_around_gap(tab)
   expect picked.has(:blue) and picked.has(:orange)
@@ -62,7 +63,7 @@ test "a question that's picked is drawn as it is when its turn comes" {
   tab.reload()
   for _ in 0..3 { tab.press("n") }
   wait(50ms)
-  expect tab.texts(css("#question")) == ["Does piece 1318 continue KC3?"]
+  expect shown_question(tab) == "Does piece 1318 continue KC3?"
   expect colors_around_gap(tab) == picked
 }
 
@@ -71,7 +72,7 @@ test "the Piece view rings a route's gap in green, and the question's own in whi
   specimen = generate(first_specimen)
   route = model.queue(specimen, [])[11].route
   tab = open_still()
-  tab.click(css("#queue .title", text: "MBO1 + piece 1082"))
+  pick_title(tab, "MBO1 + piece 1082")
   tab.click("Piece")
   wait(50ms)
   box = tab.bounding_box(picture)

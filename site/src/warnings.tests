@@ -1,8 +1,9 @@
 // Whatever goes wrong with the browser's storage, the page mustn't look as if all were saved.
 import json
 import random
-import test_tabs { BrowserTab, css, open_tab, role }
+import test_tabs { BrowserTab, open_tab, role }
 import ./notebook { Notebook }
+import ./testing/steps { verdict_count }
 import ./tissue/specimen { first_specimen }
 
 with test_tabs
@@ -11,7 +12,7 @@ fn saved_text(tab: BrowserTab) -> Text { tab.stored(:unsent, "notebook") else "\
 
 fn shows_what_is_saved(tab: BrowserTab) -> Bool {
   saved = json.try_decode<Notebook>(saved_text(tab)) else return false
-  tab.texts(css(".piles b"))[2] == "{saved.entries_for(first_specimen).size}"
+  verdict_count(tab) == "{saved.entries_for(first_specimen).size}"
 }
 
 type Step =

@@ -5,55 +5,44 @@ import test_tabs { BoundingBox, BrowserTab, css, open_blank_tab, open_tab, role,
 import ../model
 import ../news { unsaved }
 import ../notebook { Notebook, entries_of }
-import ../pages { open_with }
 import ../rules/queue { rank }
 import ../rules/review { Review }
+import ../testing/pages { open_with }
+import ../testing/steps {
+  change, choice, menu_of, open_pile, outcomes, pick_row, pick_title, pile_sizes, row_at,
+  shown_news, shown_question, shown_wired, verdict_count, verdict_titles,
+}
 import ../tissue/specimen { first_specimen, generate }
 
 with test_tabs
-
-fn open_pile(tab: BrowserTab, label: Str) { tab.click(css(".piles span", text: label)) }
-fn pile_sizes(tab: BrowserTab) -> List<Text> { tab.texts(css(".piles b")) }
-fn wired(tab: BrowserTab) -> Text { tab.texts(css("#wired b"))[0] }
-fn news(tab: BrowserTab) -> Text { tab.texts(css(".news"))[0] }
-fn question(tab: BrowserTab) -> Text { tab.texts(css("#question"))[0] }
-fn titles(tab: BrowserTab) -> List<Text> { tab.texts(css("#verdicts .title")) }
-fn outcomes(tab: BrowserTab) -> List<Text> { tab.texts(css("#verdicts .outcome")) }
-fn menu_of(title: Str) -> Text { css("#verdicts [aria-label$=': change {title}']") }
-fn choice(label: Str) -> Text { role(:menuitemradio, label) }
 
 // Opens Verdicts on the first specimen, after answering its top questions with these keys.
 fn open_after_keys(keys: Str) -> BrowserTab {
   tab = open_tab("/")
   for key in keys.split(' ') { tab.press(key) }
-  open_pile(tab, "Verdicts")
+  open_pile(tab, :verdicts)
   tab
-}
-
-fn change(tab: BrowserTab, title: Str, label: Str) {
-  tab.click(menu_of(title))
-  tab.click(choice(label))
 }
 
 test "Not sure can be changed to Join" {
   set_time_limit(120s)
   tab = open_after_keys("n")
-  expect wired(tab) == "310"
+  expect shown_wired(tab) == "310"
   change(tab, "KC1 + piece 1057", "Join")
-  expect news(tab) == "Changed to Join: 166 synapses wired, 3 other questions ruled out."
-  expect wired(tab) == "476" and pile_sizes(tab) == ["5,372", "3", "1"]
-  expect question(tab) == "Does piece 1318 continue KC3?" and outcomes(tab) == ["Joined"]
+  expect shown_news(tab) == "Changed to Join: 166 synapses wired, 3 other questions ruled out."
+  expect shown_wired(tab) == "476" and pile_sizes(tab) == ["5,372", "3", "1"]
+  expect shown_question(tab) == "Does piece 1318 continue KC3?" and outcomes(tab) == ["Joined"]
 }
 
 test "Join can be changed to Reject, and choosing that again does nothing" {
   set_time_limit(120s)
   tab = open_after_keys("j")
   for _ in 0..2 {
-    open_pile(tab, "Verdicts")
+    open_pile(tab, :verdicts)
     change(tab, "KC1 + piece 1057", "Reject")
-    expect news(tab) == "Changed to Reject: 166 synapses loose again, 3 other questions back."
-    expect wired(tab) == "310" and pile_sizes(tab) == ["5,375", "0", "1"]
-    open_pile(tab, "Queue")
+    expect shown_news(tab) == "Changed to Reject: 166 synapses loose again, 3 other questions back."
+    expect shown_wired(tab) == "310" and pile_sizes(tab) == ["5,375", "0", "1"]
+    open_pile(tab, :queue)
     expect tab.texts(css("#queue li"))[..2]
       == ["KC3 + piece 1057 back +166", "MBO2 + piece 1057 back +166"]
   }
@@ -62,18 +51,19 @@ test "Join can be changed to Reject, and choosing that again does nothing" {
 test "a changed verdict keeps its place through a reload, and Undo takes back the newest" {
   set_time_limit(120s)
   tab = open_after_keys("j j j")
-  expect wired(tab) == "694"
+  expect shown_wired(tab) == "694"
   change(tab, "KC3 + piece 1318", "Not sure")
-  expect news(tab) == "Changed to Not sure: 118 synapses loose again, 3 other questions back."
+  expect shown_news(tab) == "Changed to Not sure: 118 synapses loose again, 3 other questions back."
   for _ in 0..2 {
-    expect titles(tab) == ["PN2 + piece 814", "KC3 + piece 1318", "KC1 + piece 1057"]
-    expect outcomes(tab) == ["Joined", "Not sure", "Joined"] and wired(tab) == "576"
+    expect verdict_titles(tab) == ["PN2 + piece 814", "KC3 + piece 1318", "KC1 + piece 1057"]
+    expect outcomes(tab) == ["Joined", "Not sure", "Joined"] and shown_wired(tab) == "576"
     tab.reload()
-    open_pile(tab, "Verdicts")
+    open_pile(tab, :verdicts)
   }
 
   tab.click("Undo")
-  expect titles(tab) == ["KC3 + piece 1318", "KC1 + piece 1057"] and wired(tab) == "476"
+  expect verdict_titles(tab) == ["KC3 + piece 1318", "KC1 + piece 1057"]
+    and shown_wired(tab) == "476"
 }
 
 test "Check my work follows a change" {
@@ -82,45 +72,46 @@ test "Check my work follows a change" {
   tab.click("Check my work")
   expect tab.texts(css("#score")) == ["2 of 3 right"]
   change(tab, "PN2 + piece 814", "Reject")
-  expect tab.texts(css("#score")) == ["3 of 3 right"] and wired(tab) == "594"
+  expect tab.texts(css("#score")) == ["3 of 3 right"] and shown_wired(tab) == "594"
   change(tab, "PN2 + piece 814", "Not sure")
-  expect tab.texts(css("#score")) == ["2 of 2 right"] and wired(tab) == "594"
-  expect news(tab) == "Changed to Not sure."
+  expect tab.texts(css("#score")) == ["2 of 2 right"] and shown_wired(tab) == "594"
+  expect shown_news(tab) == "Changed to Not sure."
 }
 
 test "a later join stays when an older one is changed, and its title follows" {
   set_time_limit(120s)
   tab = open_with(`{"open": 1, "entries": []}`)
-  tab.click(css("#queue li[aria-posinset='8'] button"))
+  pick_row(tab, 8)
   for _ in 0..2 { tab.press("j") }
-  open_pile(tab, "Verdicts")
-  expect titles(tab) == ["PN3 + piece 860", "PN3 + piece 792"] and wired(tab) == "506"
+  open_pile(tab, :verdicts)
+  expect verdict_titles(tab) == ["PN3 + piece 860", "PN3 + piece 792"] and shown_wired(tab) == "506"
 
   change(tab, "PN3 + piece 792", "Reject")
-  expect titles(tab) == ["piece 792 + piece 860", "PN3 + piece 792"]
-  expect outcomes(tab) == ["Joined", "Rejected"] and wired(tab) == "275"
-  open_pile(tab, "Queue")
+  expect verdict_titles(tab) == ["piece 792 + piece 860", "PN3 + piece 792"]
+  expect outcomes(tab) == ["Joined", "Rejected"] and shown_wired(tab) == "275"
+  open_pile(tab, :queue)
   expect tab.texts(css("#queue li"))[0] == "MBO1 + piece 792 back +231"
 
-  open_pile(tab, "Verdicts")
+  open_pile(tab, :verdicts)
   change(tab, "PN3 + piece 792", "Join")
-  expect news(tab) == "Changed to Join: 231 synapses wired, 6 other questions ruled out."
-  expect titles(tab) == ["PN3 + piece 860", "PN3 + piece 792"] and wired(tab) == "506"
+  expect shown_news(tab) == "Changed to Join: 231 synapses wired, 6 other questions ruled out."
+  expect verdict_titles(tab) == ["PN3 + piece 860", "PN3 + piece 792"] and shown_wired(tab) == "506"
 }
 
 test "a change goes to the top of the queue, from a picked question or a connection" {
   set_time_limit(120s)
   tab = open_after_keys("n")
-  open_pile(tab, "Queue")
-  tab.click(css("#queue .title", text: "MBO2 + piece 1057"))
-  open_pile(tab, "Verdicts")
+  open_pile(tab, :queue)
+  pick_title(tab, "MBO2 + piece 1057")
+  open_pile(tab, :verdicts)
   change(tab, "KC1 + piece 1057", "Not sure")
-  expect question(tab) == "Does piece 1057 continue MBO2?"
+  expect shown_question(tab) == "Does piece 1057 continue MBO2?"
   change(tab, "KC1 + piece 1057", "Reject")
-  expect question(tab) == "Does piece 1057 continue KC3?" and news(tab) == "Changed to Reject."
+  expect shown_question(tab) == "Does piece 1057 continue KC3?"
+    and shown_news(tab) == "Changed to Reject."
   tab.click("ORN1 → PN2: 15 synapses")
   change(tab, "KC1 + piece 1057", "Join")
-  expect question(tab) == "Does piece 1318 continue KC3?"
+  expect shown_question(tab) == "Does piece 1318 continue KC3?"
 }
 
 test "a change to a join that's impossible is refused, and the menu and the news say why" {
@@ -128,12 +119,12 @@ test "a change to a join that's impossible is refused, and the menu and the news
   tab = open_after_keys("r j")
   saved = tab.stored(:unsent, "notebook")
   change(tab, "KC1 + piece 1057", "Join One of its ends is already joined")
-  expect news(tab) == "Can’t change to Join: one of its ends is already joined."
+  expect shown_news(tab) == "Can’t change to Join: one of its ends is already joined."
   expect outcomes(tab) == ["Joined", "Rejected"] and tab.stored(:unsent, "notebook") == saved
 
   change(tab, "KC3 + piece 1057", "Reject")
   change(tab, "KC1 + piece 1057", "Join")
-  expect news(tab) == "Changed to Join: 166 synapses wired, 2 other questions ruled out."
+  expect shown_news(tab) == "Changed to Join: 166 synapses wired, 2 other questions ruled out."
 }
 
 test "a newer rejection outlasts a change that rules its question out, and a reload" {
@@ -141,11 +132,11 @@ test "a newer rejection outlasts a change that rules its question out, and a rel
   tab = open_after_keys("n r")
   change(tab, "KC1 + piece 1057", "Join")
   tab.reload()
-  open_pile(tab, "Verdicts")
+  open_pile(tab, :verdicts)
   expect outcomes(tab) == ["Rejected", "Joined"] and pile_sizes(tab) == ["5,372", "2", "2"]
-  expect titles(tab) == ["KC3 + KC1 (piece 1057)", "KC1 + piece 1057"]
+  expect verdict_titles(tab) == ["KC3 + KC1 (piece 1057)", "KC1 + piece 1057"]
   change(tab, "KC1 + piece 1057", "Not sure")
-  expect titles(tab) == ["KC3 + piece 1057", "KC1 + piece 1057"]
+  expect verdict_titles(tab) == ["KC3 + piece 1057", "KC1 + piece 1057"]
   expect outcomes(tab) == ["Rejected", "Not sure"] and pile_sizes(tab) == ["5,374", "0", "2"]
 }
 
@@ -201,8 +192,8 @@ fn open_long_list(tab: BrowserTab) {
   notebook.keep(1, entries_of(review))
   tab.store(:unsent, "notebook", json.encode(notebook), is_heard: false)
   tab.reload()
-  expect wired(tab) == "1,830"
-  open_pile(tab, "Verdicts")
+  expect shown_wired(tab) == "1,830"
+  open_pile(tab, :verdicts)
   for _ in 0..2 {
     tab.scroll_by(css(".scroller"), 0.0, 1_000_000.0)
     wait(100ms)
@@ -211,9 +202,9 @@ fn open_long_list(tab: BrowserTab) {
 
 fn expect_changed_in_place(tab: BrowserTab, was_at: BoundingBox, window_height: F64) {
   wait(100ms)
-  row = "#verdicts li[aria-posinset='98']"
+  row = row_at(:verdicts, 98)
   expect tab.texts(css("{row} .title, {row} .outcome")) == ["KC3 + piece 1264", "Not sure"]
-  expect wired(tab) == "1,645" and pile_sizes(tab)[2] == "100"
+  expect shown_wired(tab) == "1,645" and verdict_count(tab) == "100"
   menu = menu_of("KC3 + piece 1264")
   expect tab.is_focused(menu) and tab.bounding_box(menu) == was_at
   expect tab.bounding_box(css(".scroller")).y <= was_at.y
@@ -225,7 +216,7 @@ test "far down a long list, the keyboard changes a row and stays on it" {
   tab = open_tab("/")
   tab.resize(1280, 800)
   open_long_list(tab)
-  tab.focus(css("#verdicts li[aria-posinset='100'] .answer"))
+  tab.focus(css("{row_at(:verdicts, 100)} .answer"))
   for _ in 0..4 { tab.press("shift+tab") }
   was_at = tab.bounding_box(menu_of("KC3 + piece 1264"))
   for key in ["enter", "down", "down", "enter"] { tab.press(key) }
@@ -251,7 +242,7 @@ test "on a small screen a row stays put though the preview changes, and Undo goe
   for (width, height) in [(375, 667), (1024, 768)] {
     tab = open_touch_screen(width, height)
     for key in ["j", "j"] { tab.press(key) }
-    open_pile(tab, "Verdicts")
+    open_pile(tab, :verdicts)
     tab.scroll_by(css(".wiring"), 0.0, 5000.0)
     menu = menu_of("KC1 + piece 1057")
     var previews = List<F64>()
@@ -281,7 +272,7 @@ fn Screen.open_after_joins(self, joins: Int) -> BrowserTab {
   tab.set_reduced_motion(true)
   tab.visit("/")
   for _ in 0..joins { tab.press("j") }
-  open_pile(tab, "Verdicts")
+  open_pile(tab, :verdicts)
   tab
 }
 
@@ -325,9 +316,9 @@ test "a row stays put beside the list of connections, which the change sorts aga
     screen.press(tab, "List")
     screen.scroll(tab, short_by)
     screen.change_in_place(tab, "KC3 + piece 1318", "Reject")
-    expect wired(tab) == "576"
+    expect shown_wired(tab) == "576"
     screen.change_in_place(tab, "KC3 + piece 1318", "Join")
-    expect wired(tab) == "694"
+    expect shown_wired(tab) == "694"
   }
 }
 
@@ -335,10 +326,10 @@ test "a row at the end of Verdicts stays put beside the table" {
   set_time_limit(120s)
   screen = Screen { width: 1024, height: 768 }
   tab = screen.open_after_joins(20)
-  expect wired(tab) == "1,342"
+  expect shown_wired(tab) == "1,342"
   screen.scroll(tab, 200.0)
   screen.change_in_place(tab, "KC2 + piece 1183", "Reject")
-  expect wired(tab) == "1,276"
+  expect shown_wired(tab) == "1,276"
 }
 
 const screens = [
@@ -357,7 +348,7 @@ const screens = [
 fn Screen.titles_in_sight(self, tab: BrowserTab) -> List<Text> {
   list = tab.bounding_box(css(".scroller"))
   (top, bottom) = (max(list.y, 0.0), min(list.y + list.height, F64(@height)))
-  titles(tab).filter(title => {
+  verdict_titles(tab).filter(title => {
     button = tab.bounding_box(menu_of(title))
     top <= button.y and button.y + button.height <= bottom
   })
@@ -429,8 +420,8 @@ test "a change that isn't saved gets a warning in sight of its row, until a save
     screen.change_in_place(tab, "KC3 + piece 1318", "Not sure")
     expect tab.count(css(".alert")) == 0
     tab.reload()
-    open_pile(tab, "Verdicts")
-    expect outcomes(tab) == ["Joined", "Not sure", "Joined"] and wired(tab) == "576"
+    open_pile(tab, :verdicts)
+    expect outcomes(tab) == ["Joined", "Not sure", "Joined"] and shown_wired(tab) == "576"
   }
 }
 

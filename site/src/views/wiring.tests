@@ -1,16 +1,13 @@
 import test_tabs { BoundingBox, BrowserTab, css, open_tab }
 import ../model
-import ../pages { open_after }
 import ../picture/clearance { gap_to_label, points_along }
+import ../testing/pages { open_after }
+import ../testing/steps { shown_question, shown_stake, shown_table, shown_wired }
 import ../tissue/anatomy { neurons }
 import ../tissue/specimen { first_specimen, generate }
 import ../tissue/vector { at }
 
 with test_tabs
-
-fn shown_table(tab: BrowserTab) -> List<Int> {
-  tab.texts(css(".matrix tbody td")).map(text => if text == "" { 0 } else { text.to_int() else -1 })
-}
 
 test "the table follows each verdict, and always holds every synapse" {
   specimen = generate(first_specimen)
@@ -98,7 +95,7 @@ test "a mended specimen's wires don't run behind the labels in their way" {
   set_time_limit(120s)
   specimen = generate(first_specimen)
   tab = open_after(specimen.candidates.filter(join => specimen.is_true(join)), :join)
-  expect tab.texts(css("#wired b")) == ["3,350"]
+  expect shown_wired(tab) == "3,350"
   expect_clear(tab, "PN3", "LH3", "KC1")
   expect_clear(tab, "MBO2", "LH1", "MBO1")
   expect_clear(tab, "PN1", "KC2", "KC1")
@@ -135,17 +132,17 @@ test "typing a cell's name into the list's search gives no verdicts" {
 test "a connection can be looked at, and the hidden question can't be answered meanwhile" {
   tab = open_tab("/")
   tab.click("ORN1 → PN2: 15 synapses")
-  expect tab.texts(css("#question")) == ["ORN1 → PN2"]
-  expect tab.texts(css("#stake"))
-    == ["15 synapses from this olfactory receptor neuron to this projection neuron."]
+  expect shown_question(tab) == "ORN1 → PN2"
+  expect shown_stake(tab)
+    == "15 synapses from this olfactory receptor neuron to this projection neuron."
   tab.press("j")
   expect tab.is_disabled("Undo")
   tab.press("escape")
-  expect tab.texts(css("#question")) == ["Does piece 1057 continue KC1?"]
+  expect shown_question(tab) == "Does piece 1057 continue KC1?"
 
   tab.click("List")
   tab.click("Look at ORN2 to PN3")
-  expect tab.texts(css("#question")) == ["ORN2 → PN3"]
+  expect shown_question(tab) == "ORN2 → PN3"
   tab.click("Back to proofreading")
-  expect tab.texts(css("#question")) == ["Does piece 1057 continue KC1?"]
+  expect shown_question(tab) == "Does piece 1057 continue KC1?"
 }

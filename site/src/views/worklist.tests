@@ -1,16 +1,19 @@
 import random
 import test_tabs { BrowserTab, css, open_tab, wait }
 import ../model
-import ../pages { open_after, open_with }
 import ../rules/cells { Join }
+import ../testing/pages { open_after, open_with }
+import ../testing/steps {
+  open_pile, outcomes, pick_title, pile_sizes, queue_button, queue_titles, shown_news,
+  shown_question, shown_wired, verdict_titles,
+}
 import ../tissue/specimen { Specimen, first_specimen, generate }
 
 with test_tabs
 
 fn expect_queue(tab: BrowserTab, specimen: Specimen, joins: [Join], dismissed: [Join] = []) {
   top = model.queue(specimen, joins, dismissed: dismissed)[..15]
-  expect tab.texts(css("#queue .title"))[..15]
-    == top.map(it => model.title(specimen, joins, it.join))
+  expect queue_titles(tab)[..15] == top.map(it => model.title(specimen, joins, it.join))
   expect tab.texts(css("#queue .gain"))[..15] == top.map(it => it.figure())
 }
 
@@ -40,29 +43,27 @@ test "a question whose rate has changed says by how much" {
 
   tab = open_tab("/")
   expect tab.count(css(".moved")) == 0
-  tab.click(css("#queue .title", text: model.title(specimen, [], join)))
+  pick_title(tab, model.title(specimen, [], join))
   tab.click("Join")
   expect tab.texts(css(".moved"))[..2] == ["▲ 66", "▼ 17"]
 }
 
 test "a question can be answered out of turn, and then the top one is next" {
   tab = open_tab("/")
-  tab.click(css("#queue .title", text: "KC3 + piece 1318"))
-  expect tab.texts(css("#question")) == ["Does piece 1318 continue KC3?"]
+  pick_title(tab, "KC3 + piece 1318")
+  expect shown_question(tab) == "Does piece 1318 continue KC3?"
   expect tab.texts(css("#queue [aria-current=true] .title")) == ["KC3 + piece 1318"]
   tab.click("Reject")
-  expect tab.texts(css("#question")) == ["Does piece 1057 continue KC1?"]
+  expect shown_question(tab) == "Does piece 1057 continue KC1?"
 }
 
 test "a rival can be compared with the question, and leads back to it" {
   tab = open_tab("/")
   tab.click(css(".rivals button", text: "KC3 + piece 1057"))
-  expect tab.texts(css("#question")) == ["Does piece 1057 continue KC3?"]
+  expect shown_question(tab) == "Does piece 1057 continue KC3?"
   tab.click(css(".rivals button", text: "KC1 + piece 1057"))
-  expect tab.texts(css("#question")) == ["Does piece 1057 continue KC1?"]
+  expect shown_question(tab) == "Does piece 1057 continue KC1?"
 }
-
-fn queue_row(place: Int) -> Text { css("#queue li[aria-posinset='{place}'] button") }
 
 // How far the queue is scrolled, once it has had time to move.
 fn scrolled(tab: BrowserTab) -> F64 {
@@ -79,15 +80,15 @@ fn open_specimen_1() -> BrowserTab {
 test "the queue stays at its top when U sends the row that was clicked far down" {
   set_time_limit(120s)
   tab = open_specimen_1()
-  tab.click(queue_row(8))
-  expect tab.texts(css("#question")) == ["Does piece 792 continue PN3?"]
+  tab.click(queue_button(8))
+  expect shown_question(tab) == "Does piece 792 continue PN3?"
   tab.press("j")
-  tab.click(queue_row(1))
-  expect tab.texts(css("#question")) == ["Does piece 860 continue PN3?"]
+  tab.click(queue_button(1))
+  expect shown_question(tab) == "Does piece 860 continue PN3?"
   tab.press("u")
-  expect tab.texts(css("#question")) == ["Does piece 792 continue PN3?"]
-  expect tab.texts(css("#wired b")) == ["275"]
-  expect scrolled(tab) == 0.0 and tab.texts(css("#queue .title"))[0] == "MBO1 + piece 860"
+  expect shown_question(tab) == "Does piece 792 continue PN3?"
+  expect shown_wired(tab) == "275"
+  expect scrolled(tab) == 0.0 and queue_titles(tab)[0] == "MBO1 + piece 860"
   for _ in 0..2 { tab.press("j") }
   expect scrolled(tab) == 0.0
 }
@@ -101,7 +102,7 @@ test "no verdict or undo scrolls the queue, wherever it is and whichever row has
     was_at = scrolled(tab)
     keys = ["j", "j", "j", "r", "n", "u", "u", "u"]
     for key in rng.sample(keys, keys.size) {
-      row = queue_row((was_at / 36.0).to_int_clamped(0, 5000) + 2 + rng.below(12))
+      row = queue_button((was_at / 36.0).to_int_clamped(0, 5000) + 2 + rng.below(12))
       match rng.below(3) {
         0 => tab.click(row)
         1 => tab.focus(row)
@@ -119,25 +120,22 @@ test "no verdict or undo scrolls the queue, wherever it is and whichever row has
 test "tabbing down the queue scrolls it" {
   set_time_limit(120s)
   tab = open_specimen_1()
-  tab.focus(queue_row(1))
+  tab.focus(queue_button(1))
   for _ in 0..40 { tab.press("tab") }
-  expect scrolled(tab) > 0.0 and tab.is_focused(queue_row(41))
-  expect tab.bounding_box(queue_row(41)).overlaps(tab.bounding_box(css(".scroller")))
+  expect scrolled(tab) > 0.0 and tab.is_focused(queue_button(41))
+  expect tab.bounding_box(queue_button(41)).overlaps(tab.bounding_box(css(".scroller")))
 }
-
-fn pile_sizes(tab: BrowserTab) -> List<Text> { tab.texts(css(".piles b")) }
-fn open_pile(tab: BrowserTab, label: Str) { tab.click(css(".piles span", text: label)) }
 
 test "questions that a join makes impossible leave the queue, and return when it's undone" {
   tab = open_tab("/")
-  at_first = tab.texts(css("#queue .title"))[..10].list()
+  at_first = queue_titles(tab)[..10].list()
   expect at_first.has("KC3 + piece 1057") and pile_sizes(tab) == ["5,376", "0", "0"]
   expect tab.is_disabled("Undo")
 
   tab.click("Join")
-  expect not tab.texts(css("#queue .title")).has("KC3 + piece 1057")
+  expect not queue_titles(tab).has("KC3 + piece 1057")
   expect pile_sizes(tab) == ["5,372", "3", "1"]
-  open_pile(tab, "Ruled out")
+  open_pile(tab, :ruled_out)
   expect tab.texts(css("#ruled-out .title")).has("KC3 + KC1 (piece 1057)")
   expect tab.texts(css("#ruled-out small")).sorted() == [
     "It would link two cell bodies",
@@ -146,20 +144,19 @@ test "questions that a join makes impossible leave the queue, and return when it
   ]
 
   tab.click("Undo")
-  expect tab.texts(css(".news"))
-    == ["Undid the join: 166 synapses loose again, 3 other questions back."]
+  expect shown_news(tab) == "Undid the join: 166 synapses loose again, 3 other questions back."
   expect tab.count(css("#ruled-out li")) == 0 and pile_sizes(tab) == ["5,376", "0", "0"]
-  open_pile(tab, "Queue")
-  expect tab.texts(css("#queue .title"))[..10] == at_first
+  open_pile(tab, :queue)
+  expect queue_titles(tab)[..10] == at_first
   expect tab.texts(css(".moved"))[..2] == ["back", "back"]
 }
 
 test "a ruled out title names a joined piece by its cell, and then by its number" {
   tab = open_tab("/")
   expect tab.texts(css("#queue li"))[14] == "KC2 + piece 1183 +65"
-  tab.click(css("#queue .title", text: "KC2 + piece 1183"))
+  pick_title(tab, "KC2 + piece 1183")
   tab.click("Join")
-  open_pile(tab, "Ruled out")
+  open_pile(tab, :ruled_out)
   titles = tab.texts(css("#ruled-out .title"))
   expect titles.has("KC2 (piece 1183) + piece 1553") and titles.has("KC3 + KC2 (piece 1183)")
 }
@@ -171,13 +168,13 @@ test "an early verdict can be undone without the later ones" {
   tab = open_tab("/")
   tab.click("Join")
   tab.click("Join")
-  open_pile(tab, "Verdicts")
-  expect tab.texts(css("#verdicts .title")) == ["KC3 + piece 1318", "KC1 + piece 1057"]
+  open_pile(tab, :verdicts)
+  expect verdict_titles(tab) == ["KC3 + piece 1318", "KC1 + piece 1057"]
   tab.click("Undo KC1 + piece 1057")
-  expect tab.texts(css("#verdicts .title")) == ["KC3 + piece 1318"]
-  expect tab.texts(css("#question")) == ["Does piece 1057 continue KC1?"]
-  expect tab.texts(css("#wired b")) == ["{model.wired(specimen, [second])}"]
-  open_pile(tab, "Queue")
+  expect verdict_titles(tab) == ["KC3 + piece 1318"]
+  expect shown_question(tab) == "Does piece 1057 continue KC1?"
+  expect shown_wired(tab) == "{model.wired(specimen, [second])}"
+  open_pile(tab, :queue)
   expect_queue(tab, specimen, [second])
 }
 
@@ -185,10 +182,10 @@ test "a rejected question whose end has since been joined doesn't return to the 
   tab = open_tab("/")
   tab.click("Reject")
   tab.click("Join")
-  open_pile(tab, "Verdicts")
-  expect tab.texts(css("#verdicts .outcome")) == ["Joined", "Rejected"]
+  open_pile(tab, :verdicts)
+  expect outcomes(tab) == ["Joined", "Rejected"]
   tab.click("Undo KC1 + piece 1057")
-  expect tab.texts(css(".news")) == ["Undid the verdict, but a later join rules that question out."]
+  expect shown_news(tab) == "Undid the verdict, but a later join rules that question out."
   expect not tab.has_text(css("#question"), "1057")
 }
 
@@ -196,18 +193,18 @@ test "a double click on a row's Undo takes back one verdict" {
   tab = open_tab("/")
   tab.click("Join")
   tab.click("Join")
-  open_pile(tab, "Verdicts")
+  open_pile(tab, :verdicts)
   tab.double_click("Undo KC3 + piece 1318")
-  expect tab.texts(css("#verdicts .title")) == ["KC1 + piece 1057"]
+  expect verdict_titles(tab) == ["KC1 + piece 1057"]
 }
 
 // The ends in these six questions are one fiber, one fiber, two, two, one and two.
 test "the answer key stays hidden until it's asked for, and then marks each mistake" {
   tab = open_tab("/")
   for answer in ["Join", "Join", "Reject", "Not sure", "Reject"] { tab.click(answer) }
-  tab.click(css("#queue .title", text: "MBO2 + piece 1691"))
+  pick_title(tab, "MBO2 + piece 1691")
   tab.click("Join")
-  open_pile(tab, "Verdicts")
+  open_pile(tab, :verdicts)
   expect tab.count(css(".truth")) == 0 and tab.count(css("#score")) == 0
 
   tab.click("Check my work")
@@ -235,7 +232,7 @@ test "a second join between the same two pieces is ruled out as a loop" {
   join =
     candidates.first_where(x => candidates.any(y => are_parallel(x, y))) else panic("there's none")
   tab = open_after([join], :join)
-  open_pile(tab, "Ruled out")
+  open_pile(tab, :ruled_out)
   expect tab.texts(css("#ruled-out small")).has("It would make a loop")
 }
 

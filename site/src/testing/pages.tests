@@ -1,10 +1,10 @@
 // Ways to open the page for a test.
 import json
 import test_tabs { BrowserTab, TabStorageArea, open_tab }
-import ./notebook { Entry, Notebook }
-import ./rules/cells { Join }
-import ./rules/review { Answer }
-import ./tissue/specimen { first_specimen }
+import ../notebook { Entry, Notebook }
+import ../rules/cells { Join }
+import ../rules/review { Answer }
+import ../tissue/specimen { first_specimen }
 
 pub fn open_with(saved: Str, area: TabStorageArea = :unsent) -> BrowserTab {
   tab = open_tab("/")

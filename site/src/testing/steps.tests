@@ -1,0 +1,72 @@
+// What the page tests read from the page, and the steps that they take on it.
+import test_tabs { BrowserTab, css, role, wait }
+
+// The text of the one element that matches.
+fn text_of(tab: BrowserTab, selector: Str) -> Text {
+  texts = tab.texts(css(selector))
+  expect texts.size == 1
+  texts[0]
+}
+
+pub fn shown_question(tab: BrowserTab) -> Text { text_of(tab, "#question") }
+pub fn shown_stake(tab: BrowserTab) -> Text { text_of(tab, "#stake") }
+pub fn shown_news(tab: BrowserTab) -> Text { text_of(tab, ".news") }
+pub fn shown_wired(tab: BrowserTab) -> Text { text_of(tab, "#wired b") }
+pub fn leads_to(tab: BrowserTab) -> List<Text> { tab.texts(css(".leads button")) }
+
+// The wiring table, a row after another.
+pub fn shown_table(tab: BrowserTab) -> List<Int> {
+  tab.texts(css(".matrix tbody td")).map(text => if text == "" { 0 } else { text.to_int() else -1 })
+}
+
+pub table Pile | label: Str  | list: Str    | row_height: F64 {
+  queue        | "Queue"     | "#queue"     | 36.0
+  ruled_out    | "Ruled out" | "#ruled-out" | 50.0
+  verdicts     | "Verdicts"  | "#verdicts"  | 50.0
+}
+
+pub fn open_pile(tab: BrowserTab, pile: Pile) { tab.click(css(".piles span", text: pile.label)) }
+pub fn pile_sizes(tab: BrowserTab) -> List<Text> { tab.texts(css(".piles b")) }
+pub fn verdict_count(tab: BrowserTab) -> Text { pile_sizes(tab)[Int(Pile.verdicts)] }
+
+// The selector of a row, counting from 1. A list that's drawn whole doesn't number its rows.
+pub fn row_at(pile: Pile, place: Int) -> Text {
+  "{pile.list} li:is([aria-posinset='{place}'], :not([aria-posinset]):nth-of-type({place}))"
+}
+
+// Only the rows near the screen are drawn, so this scrolls to any other before it gives `row_at`.
+pub fn reach_row(tab: BrowserTab, pile: Pile, place: Int) -> Text {
+  row = row_at(pile, place)
+  if tab.count(css(row)) == 0 {
+    tab.scroll_by(css(".scroller"), 0.0, -1_000_000.0)
+    tab.scroll_by(css(".scroller"), 0.0, F64(place - 1) * pile.row_height)
+    wait(50ms)
+  }
+
+  row
+}
+
+pub fn queue_button(place: Int) -> Text { css("{row_at(:queue, place)} button") }
+
+pub fn queue_text(tab: BrowserTab, place: Int) -> Text {
+  text_of(tab, reach_row(tab, :queue, place))
+}
+
+pub fn queue_titles(tab: BrowserTab) -> List<Text> { tab.texts(css("#queue .title")) }
+
+pub fn pick_row(tab: BrowserTab, place: Int) {
+  tab.click(css("{reach_row(tab, :queue, place)} button"))
+}
+
+pub fn pick_title(tab: BrowserTab, title: Str) { tab.click(css("#queue .title", text: title)) }
+
+pub fn verdict_titles(tab: BrowserTab) -> List<Text> { tab.texts(css("#verdicts .title")) }
+pub fn outcomes(tab: BrowserTab) -> List<Text> { tab.texts(css("#verdicts .outcome")) }
+pub fn menu_of(title: Str) -> Text { css("#verdicts [aria-label$=': change {title}']") }
+pub fn choice(label: Str) -> Text { role(:menuitemradio, label) }
+
+// Verdicts has to be open.
+pub fn change(tab: BrowserTab, title: Str, label: Str) {
+  tab.click(menu_of(title))
+  tab.click(choice(label))
+}
