@@ -1,12 +1,13 @@
 // Long mixes of verdicts, changes, undos and reloads, with the page compared to the slow model at
 // each step.
-import json
 import random { Rng }
-import test_tabs { BrowserTab, css, open_blank_tab }
+import test_tabs { BrowserTab, css }
 import ./model { Row }
-import ./notebook { Entry, Notebook, SpecimenNumber }
+import ./notebook { Entry, SpecimenNumber }
 import ./rules/cells { Join }
 import ./rules/review { Answer }
+import ./testing/pages { notebook_on, open_page }
+import ./testing/screens { Screen, desktop }
 import ./testing/steps {
   leads_to, open_pile, pick_row, pile_sizes, reach_row, shown_question, shown_stake, shown_table,
   shown_wired,
@@ -245,14 +246,11 @@ fn entries_for(verdicts: [Given]) -> List<Entry> {
 fn proofread(number: SpecimenNumber, take earlier: List<Given>, rounds: Int) {
   var expected = Expected { specimen: generate(number), verdicts: earlier }
   expected.requeue()
-  var notebook = Notebook { open: number }, rng = random.new(number)
-  notebook.entries[number] = entries_for(expected.verdicts)
-
-  tab = open_blank_tab()
-  tab.set_reduced_motion(true)
-  tab.visit("/")
-  tab.store(:unsent, "notebook", json.encode(notebook), is_heard: false)
-  tab.reload()
+  var rng = random.new(number)
+  tab = open_page(
+    screen: Screen { ..desktop, is_still: true },
+    saved: notebook_on(number, entries_for(expected.verdicts)),
+  )
   for _ in 0..rounds {
     for step in rng.sample(round, round.size) {
       take_step(tab, edit expected, step, edit rng)
@@ -262,8 +260,7 @@ fn proofread(number: SpecimenNumber, take earlier: List<Given>, rounds: Int) {
       expect_queue(tab, expected, edit rng)
       expect_ruled_out(tab, expected, edit rng)
       expect_verdicts(tab, expected, edit rng)
-      notebook.entries[number] = entries_for(expected.verdicts)
-      expect tab.stored(:unsent, "notebook") == json.encode(notebook)
+      expect tab.stored(:unsent, "notebook") == notebook_on(number, entries_for(expected.verdicts))
     }
   }
 }

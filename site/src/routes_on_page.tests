@@ -1,14 +1,12 @@
 // What the page shows of routes, on the cases that the owner worked out.
-import test_tabs { BrowserTab, css, open_tab }
-import ./testing/pages { open_with }
+import test_tabs { css, open_tab }
+import ./testing/pages { notebook_on, open_page }
 import ./testing/steps {
   leads_to, pick_row, pick_title, queue_button, queue_text, shown_question, shown_stake,
   shown_wired,
 }
 
 with test_tabs
-
-fn open_specimen_1() -> BrowserTab { open_with(`{"open": 1, "entries": []}`) }
 
 test "routes rank below larger single joins, and of equals the larger own join is first" {
   tab = open_tab("/")
@@ -42,7 +40,7 @@ test "a scrap's route isn't previewed, and is lost when its prize is joined else
 
 test "joining a route's first question wires its own part, and brings up the next" {
   set_time_limit(120s)
-  tab = open_specimen_1()
+  tab = open_page(saved: notebook_on(1))
   expect shown_wired(tab) == "275" and queue_text(tab, 8) == "PN3 + piece 792 +231 in 2"
   pick_row(tab, 8)
   expect tab.texts(css("#stake b")) == ["82 synapses"]
@@ -56,7 +54,7 @@ test "joining a route's first question wires its own part, and brings up the nex
 
 test "a later question that's rejected or set aside leaves the route, until that's undone" {
   set_time_limit(120s)
-  tab = open_specimen_1()
+  tab = open_page(saved: notebook_on(1))
   for answer in ["Reject", "Not sure"] {
     pick_row(tab, 8)
     tab.click(css(".leads button", text: "piece 792 + piece 860"))
@@ -72,7 +70,7 @@ test "a later question that's rejected or set aside leaves the route, until that
 
 test "a route of three wires what it promised, and the keyboard can pick along it" {
   set_time_limit(120s)
-  tab = open_specimen_1()
+  tab = open_page(saved: notebook_on(1))
   expect queue_text(tab, 10) == "PN2 + piece 492 +326 in 3"
   pick_row(tab, 10)
   expect shown_stake(tab)
@@ -100,7 +98,7 @@ test "a route's total includes the synapses between its own pieces" {
 
 test "a phone shows a route of three, the two ends and the answers at once" {
   set_time_limit(120s)
-  tab = open_specimen_1()
+  tab = open_page(saved: notebook_on(1))
   tab.resize(375, 667)
   pick_title(tab, "PN2 + piece 492")
   expect not tab.overflows_horizontally(css("html")) and leads_to(tab).size == 2

@@ -1,6 +1,6 @@
 import test_tabs { BrowserTab, TabStorageArea, css, open_tab, role }
 import ./rules/cells { End }
-import ./testing/pages { open_after, open_with }
+import ./testing/pages { open_after, open_page }
 import ./testing/steps {
   change, open_pile, outcomes, queue_titles, shown_news, shown_question, shown_wired, verdict_count,
   verdict_titles,
@@ -40,7 +40,7 @@ const saved_by_first_version = """
 
 test "verdicts that the first version saved still mean what they did" {
   set_time_limit(120s)
-  tab = open_with(saved_by_first_version, area: :local)
+  tab = open_page(saved: saved_by_first_version, area: :local)
   open_pile(tab, :verdicts)
   expect verdict_titles(tab) == ["KC2 + piece 1252", "KC3 + piece 813"]
   expect outcomes(tab) == ["Not sure", "Joined"]
@@ -54,7 +54,7 @@ test "verdicts that the first version saved still mean what they did" {
 
 test "verdicts that the first version saved can be added to, and stay erased once they are" {
   set_time_limit(120s)
-  tab = open_with(saved_by_first_version, area: :local)
+  tab = open_page(saved: saved_by_first_version, area: :local)
   tab.click("Reject")
   tab.reload()
   expect verdict_count(tab) == "3"
@@ -318,7 +318,7 @@ test "the page warns for as long as verdicts aren't being saved" {
 }
 
 test "saved text that can't be read gives a fresh start" {
-  tab = open_with(`{"open": -1}`)
+  tab = open_page(saved: `{"open": -1}`)
   expect tab.is_visible("Specimen 4") and verdict_count(tab) == "0"
 }
 
@@ -326,7 +326,7 @@ test "saved text that can't be read is reported, and isn't thrown away" {
   set_time_limit(120s)
   damaged = saved_by_first_version.replace("unsure", "unsur")
   for (area, kept_under) in [(TabStorageArea.local, "notebook"), (:unsent, "notebook.unread")] {
-    tab = open_with(damaged, area: area)
+    tab = open_page(saved: damaged, area: area)
     expect tab.count(role(:alert)) == 1 and tab.has_text(role(:alert), "can’t be read")
     tab.click("Join")
     expect tab.count(role(:alert)) == 0 and tab.stored(area, kept_under) == damaged

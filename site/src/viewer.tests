@@ -1,6 +1,8 @@
-import test_tabs { BrowserTab, css, open_blank_tab, open_tab, wait }
+import test_tabs { BrowserTab, css, open_tab, wait }
 import ./model
 import ./rules/cells { Cells }
+import ./testing/pages { open_page }
+import ./testing/screens { Screen, desktop }
 import ./testing/steps { pick_title, shown_question }
 import ./tissue/specimen { first_specimen, generate }
 
@@ -8,10 +10,9 @@ with test_tabs
 
 const picture = css("#picture")
 
+// The picture is painted at the next frame, so this waits for one.
 fn open_still() -> BrowserTab {
-  tab = open_blank_tab()
-  tab.set_reduced_motion(true)
-  tab.visit("/")
+  tab = open_page(screen: Screen { ..desktop, is_still: true })
   wait(50ms)
   tab
 }

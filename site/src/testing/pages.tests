@@ -1,16 +1,45 @@
-// Ways to open the page for a test.
+// Ways to open the page for a test. All of them go through `open_page`.
 import json
-import test_tabs { BrowserTab, TabStorageArea, open_tab }
-import ../notebook { Entry, Notebook }
+import test_tabs { BrowserTab, TabStorageArea, open_blank_tab }
+import ./screens { Screen, desktop }
+import ./steps { open_pile }
+import ../notebook { Entry, Notebook, SpecimenNumber }
 import ../rules/cells { Join }
 import ../rules/review { Answer }
 import ../tissue/specimen { first_specimen }
 
-pub fn open_with(saved: Str, area: TabStorageArea = :unsent) -> BrowserTab {
-  tab = open_tab("/")
-  tab.store(area, "notebook", saved, is_heard: false)
-  tab.reload()
+// Each size of screen has a browser of its own, so a test can try several from a fresh start.
+pub fn open_page(
+  screen: Screen = desktop,
+  saved: Str? = none,
+  area: TabStorageArea = :unsent,
+) -> BrowserTab {
+  tab = open_blank_tab(browser: "{screen.width} by {screen.height}")
+  if screen.is_touch { tab.add_touch_screen() }
+  if screen.is_still { tab.set_reduced_motion(true) }
+  tab.resize(screen.width, screen.height)
+  tab.visit("/")
+
+  // Only a page that's open can find the keys of :unsent.
+  if saved is some(text) {
+    tab.store(area, "notebook", text, is_heard: false)
+    tab.reload()
+  }
+
   tab
+}
+
+// The text of a notebook that's open at this specimen, and has these verdicts on it.
+pub fn notebook_on(number: SpecimenNumber, entries: [Entry] = []) -> Text {
+  var notebook = Notebook { open: number }
+  notebook.entries[number] = entries.list()
+  json.encode(notebook)
+}
+
+// Opens the first specimen as if each of these questions had been given this answer.
+pub fn open_after(joins: [Join], answer: Answer) -> BrowserTab {
+  entries = joins.map(join => Entry { a: join.a.id, b: join.b.id, answer })
+  open_page(saved: notebook_on(first_specimen, entries))
 }
 
 // Opens the first specimen at this question, by undoing a verdict on it.
@@ -20,9 +49,10 @@ pub fn open_at(join: Join) -> BrowserTab {
   tab
 }
 
-// Opens the first specimen as if each of these questions had been given this answer.
-pub fn open_after(joins: [Join], answer: Answer) -> BrowserTab {
-  var notebook = Notebook {}
-  notebook.entries[first_specimen] = joins.map(join => Entry { a: join.a.id, b: join.b.id, answer })
-  open_with(json.encode(notebook))
+// Opens Verdicts on the first specimen, after pressing each of these letters.
+pub fn open_verdicts_after(keys: Str, screen: Screen = desktop) -> BrowserTab {
+  tab = open_page(screen: screen)
+  for key in keys.chars { tab.press("{key}") }
+  open_pile(tab, :verdicts)
+  tab
 }

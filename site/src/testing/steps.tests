@@ -1,5 +1,6 @@
 // What the page tests read from the page, and the steps that they take on it.
 import test_tabs { BrowserTab, css, role, wait }
+import ./screens { Screen, desktop }
 
 // The text of the one element that matches.
 fn text_of(tab: BrowserTab, selector: Str) -> Text {
@@ -62,11 +63,21 @@ pub fn pick_title(tab: BrowserTab, title: Str) { tab.click(css("#queue .title", 
 
 pub fn verdict_titles(tab: BrowserTab) -> List<Text> { tab.texts(css("#verdicts .title")) }
 pub fn outcomes(tab: BrowserTab) -> List<Text> { tab.texts(css("#verdicts .outcome")) }
+pub fn row_of(title: Str) -> Text { "#verdicts li:has([aria-label$=': change {title}'])" }
 pub fn menu_of(title: Str) -> Text { css("#verdicts [aria-label$=': change {title}']") }
 pub fn choice(label: Str) -> Text { role(:menuitemradio, label) }
 
-// Verdicts has to be open.
-pub fn change(tab: BrowserTab, title: Str, label: Str) {
-  tab.click(menu_of(title))
-  tab.click(choice(label))
+// Changes a row's answer. Verdicts has to be open.
+pub fn change(tab: BrowserTab, title: Str, label: Str, screen: Screen = desktop) {
+  screen.press(tab, menu_of(title))
+  screen.press(tab, choice(label))
+}
+
+// The same, and expects the row and its button to be where they were.
+pub fn change_in_place(tab: BrowserTab, title: Str, label: Str, screen: Screen) {
+  row_and_button = css("{row_of(title)}, {row_of(title)} .answer")
+  was_at = tab.bounding_boxes(row_and_button)
+  change(tab, title, label, screen: screen)
+  wait(100ms)
+  expect tab.bounding_boxes(row_and_button) == was_at
 }

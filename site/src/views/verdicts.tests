@@ -1,32 +1,25 @@
 // Changing an answer where it stands, on the cases that the owner worked out and some harder ones.
 import json
 import random
-import test_tabs { BoundingBox, BrowserTab, css, open_blank_tab, open_tab, role, wait }
+import test_tabs { BoundingBox, BrowserTab, css, role, wait }
 import ../model
 import ../news { unsaved }
 import ../notebook { Notebook, entries_of }
 import ../rules/queue { rank }
 import ../rules/review { Review }
-import ../testing/pages { open_with }
+import ../testing/pages { notebook_on, open_page, open_verdicts_after }
+import ../testing/screens { Screen, desktop, phone, screens, tablet }
 import ../testing/steps {
-  change, choice, menu_of, open_pile, outcomes, pick_row, pick_title, pile_sizes, row_at,
-  shown_news, shown_question, shown_wired, verdict_count, verdict_titles,
+  change, change_in_place, choice, menu_of, open_pile, outcomes, pick_row, pick_title, pile_sizes,
+  row_at, row_of, shown_news, shown_question, shown_wired, verdict_count, verdict_titles,
 }
 import ../tissue/specimen { first_specimen, generate }
 
 with test_tabs
 
-// Opens Verdicts on the first specimen, after answering its top questions with these keys.
-fn open_after_keys(keys: Str) -> BrowserTab {
-  tab = open_tab("/")
-  for key in keys.split(' ') { tab.press(key) }
-  open_pile(tab, :verdicts)
-  tab
-}
-
 test "Not sure can be changed to Join" {
   set_time_limit(120s)
-  tab = open_after_keys("n")
+  tab = open_verdicts_after("n")
   expect shown_wired(tab) == "310"
   change(tab, "KC1 + piece 1057", "Join")
   expect shown_news(tab) == "Changed to Join: 166 synapses wired, 3 other questions ruled out."
@@ -36,7 +29,7 @@ test "Not sure can be changed to Join" {
 
 test "Join can be changed to Reject, and choosing that again does nothing" {
   set_time_limit(120s)
-  tab = open_after_keys("j")
+  tab = open_verdicts_after("j")
   for _ in 0..2 {
     open_pile(tab, :verdicts)
     change(tab, "KC1 + piece 1057", "Reject")
@@ -50,7 +43,7 @@ test "Join can be changed to Reject, and choosing that again does nothing" {
 
 test "a changed verdict keeps its place through a reload, and Undo takes back the newest" {
   set_time_limit(120s)
-  tab = open_after_keys("j j j")
+  tab = open_verdicts_after("jjj")
   expect shown_wired(tab) == "694"
   change(tab, "KC3 + piece 1318", "Not sure")
   expect shown_news(tab) == "Changed to Not sure: 118 synapses loose again, 3 other questions back."
@@ -68,7 +61,7 @@ test "a changed verdict keeps its place through a reload, and Undo takes back th
 
 test "Check my work follows a change" {
   set_time_limit(120s)
-  tab = open_after_keys("j j j")
+  tab = open_verdicts_after("jjj")
   tab.click("Check my work")
   expect tab.texts(css("#score")) == ["2 of 3 right"]
   change(tab, "PN2 + piece 814", "Reject")
@@ -80,7 +73,7 @@ test "Check my work follows a change" {
 
 test "a later join stays when an older one is changed, and its title follows" {
   set_time_limit(120s)
-  tab = open_with(`{"open": 1, "entries": []}`)
+  tab = open_page(saved: notebook_on(1))
   pick_row(tab, 8)
   for _ in 0..2 { tab.press("j") }
   open_pile(tab, :verdicts)
@@ -100,7 +93,7 @@ test "a later join stays when an older one is changed, and its title follows" {
 
 test "a change goes to the top of the queue, from a picked question or a connection" {
   set_time_limit(120s)
-  tab = open_after_keys("n")
+  tab = open_verdicts_after("n")
   open_pile(tab, :queue)
   pick_title(tab, "MBO2 + piece 1057")
   open_pile(tab, :verdicts)
@@ -116,7 +109,7 @@ test "a change goes to the top of the queue, from a picked question or a connect
 
 test "a change to a join that's impossible is refused, and the menu and the news say why" {
   set_time_limit(120s)
-  tab = open_after_keys("r j")
+  tab = open_verdicts_after("rj")
   saved = tab.stored(:unsent, "notebook")
   change(tab, "KC1 + piece 1057", "Join One of its ends is already joined")
   expect shown_news(tab) == "Can’t change to Join: one of its ends is already joined."
@@ -129,7 +122,7 @@ test "a change to a join that's impossible is refused, and the menu and the news
 
 test "a newer rejection outlasts a change that rules its question out, and a reload" {
   set_time_limit(120s)
-  tab = open_after_keys("n r")
+  tab = open_verdicts_after("nr")
   change(tab, "KC1 + piece 1057", "Join")
   tab.reload()
   open_pile(tab, :verdicts)
@@ -142,7 +135,7 @@ test "a newer rejection outlasts a change that rules its question out, and a rel
 
 test "keys that are pressed on a row's menu don't answer the question on show, and U still undoes" {
   set_time_limit(120s)
-  tab = open_after_keys("j r")
+  tab = open_verdicts_after("jr")
   menu = menu_of("KC3 + piece 1318")
   tab.press_in("Undo KC3 + piece 1318", "shift+tab")
   for key in ["j", "r", "n", "enter"] { tab.press(key) }
@@ -158,7 +151,7 @@ test "keys that are pressed on a row's menu don't answer the question on show, a
 
 test "after a change by mouse, the keys answer the question on show, until Tab comes back" {
   set_time_limit(120s)
-  tab = open_after_keys("j")
+  tab = open_verdicts_after("j")
   change(tab, "KC1 + piece 1057", "Reject")
   for key in ["n", "tab", "shift+tab", "j"] { tab.press(key) }
   expect outcomes(tab) == ["Not sure", "Rejected"] and tab.is_focused(menu_of("KC1 + piece 1057"))
@@ -166,38 +159,30 @@ test "after a change by mouse, the keys answer the question on show, until Tab c
 
 test "a double click on a choice doesn't reach the row beneath it" {
   set_time_limit(120s)
-  tab = open_after_keys("j j j")
+  tab = open_verdicts_after("jjj")
   tab.click(menu_of("PN2 + piece 814"))
   tab.double_click(choice("Reject"))
   expect outcomes(tab) == ["Rejected", "Joined", "Joined"] and tab.count(role(:menu)) == 0
 }
 
-fn open_touch_screen(width: Int, height: Int) -> BrowserTab {
-  tab = open_blank_tab(browser: "{width} wide")
-  tab.add_touch_screen()
-  tab.resize(width, height)
-  tab.visit("/")
-  tab
-}
-
 // Shows the end of Verdicts on specimen 1, after 100 answers by the key.
-fn open_long_list(tab: BrowserTab) {
+fn open_long_list(screen: Screen) -> BrowserTab {
   specimen = generate(1)
-  var review = Review(specimen.piece_count, model.body_count), notebook = Notebook { open: 1 }
+  var review = Review(specimen.piece_count, model.body_count)
   for _ in 0..100 {
     top = rank(review, specimen.candidates, specimen.synapses)[0].join
     review.decide(top, if specimen.is_true(top) { :join } else { :reject })
   }
 
-  notebook.keep(1, entries_of(review))
-  tab.store(:unsent, "notebook", json.encode(notebook), is_heard: false)
-  tab.reload()
+  tab = open_page(screen: screen, saved: notebook_on(1, entries_of(review)))
   expect shown_wired(tab) == "1,830"
   open_pile(tab, :verdicts)
   for _ in 0..2 {
     tab.scroll_by(css(".scroller"), 0.0, 1_000_000.0)
     wait(100ms)
   }
+
+  tab
 }
 
 fn expect_changed_in_place(tab: BrowserTab, was_at: BoundingBox, window_height: F64) {
@@ -213,9 +198,7 @@ fn expect_changed_in_place(tab: BrowserTab, was_at: BoundingBox, window_height: 
 
 test "far down a long list, the keyboard changes a row and stays on it" {
   set_time_limit(120s)
-  tab = open_tab("/")
-  tab.resize(1280, 800)
-  open_long_list(tab)
+  tab = open_long_list(desktop)
   tab.focus(css("{row_at(:verdicts, 100)} .answer"))
   for _ in 0..4 { tab.press("shift+tab") }
   was_at = tab.bounding_box(menu_of("KC3 + piece 1264"))
@@ -225,8 +208,7 @@ test "far down a long list, the keyboard changes a row and stays on it" {
 
 test "far down a long list on a phone, a touch changes a row and the page stays on it" {
   set_time_limit(120s)
-  tab = open_touch_screen(375, 667)
-  open_long_list(tab)
+  tab = open_long_list(Screen { ..phone, is_still: false })
   tab.tap(menu_of("KC3 + piece 1264"))
   was_at = tab.bounding_box(menu_of("KC3 + piece 1264"))
   choices = tab.bounding_box(role(:menu))
@@ -239,10 +221,8 @@ test "far down a long list on a phone, a touch changes a row and the page stays 
 
 test "on a small screen a row stays put though the preview changes, and Undo goes to the question" {
   set_time_limit(120s)
-  for (width, height) in [(375, 667), (1024, 768)] {
-    tab = open_touch_screen(width, height)
-    for key in ["j", "j"] { tab.press(key) }
-    open_pile(tab, :verdicts)
+  for screen in [phone, tablet] {
+    tab = open_verdicts_after("jj", screen: Screen { ..screen, is_still: false })
     tab.scroll_by(css(".wiring"), 0.0, 5000.0)
     menu = menu_of("KC1 + piece 1057")
     var previews = List<F64>()
@@ -261,93 +241,36 @@ test "on a small screen a row stays put though the preview changes, and Undo goe
   }
 }
 
-// A window, and whether it's worked by touch or by mouse.
-data Screen { width: Int, height: Int, is_touch: Bool = true }
-
-// Opens Verdicts on the first specimen, after joining its top question this many times.
-fn Screen.open_after_joins(self, joins: Int) -> BrowserTab {
-  tab = open_blank_tab(browser: "{@width} by {@height}")
-  if @is_touch { tab.add_touch_screen() }
-  tab.resize(@width, @height)
-  tab.set_reduced_motion(true)
-  tab.visit("/")
-  for _ in 0..joins { tab.press("j") }
-  open_pile(tab, :verdicts)
-  tab
-}
-
-fn Screen.press(self, tab: BrowserTab, target: Str) {
-  if @is_touch { tab.tap(target) } else { tab.click(target) }
-}
-
-// Scrolls Verdicts to its end, and the page to this many pixels short of its own.
-fn Screen.scroll(self, tab: BrowserTab, short_by: F64) {
-  tab.scroll_by(css(".scroller"), 0.0, 100_000.0)
-  wait(100ms)
-
-  // This wheel is turned over the heading, since a panel that scrolls would take it from the page.
-  tab.scroll_by(css("h1"), 0.0, -100_000.0)
-  distance = max(tab.bounding_box(css("main")).height - F64(@height) - short_by, 0.0)
-  tab.scroll_by(css("h1"), 0.0, distance)
-  wait(100ms)
-  expect tab.bounding_box(css("main")).y.is_near(-distance, 1.0)
-}
-
-// Changes a row's answer, and expects the row and its button to be where they were.
-fn Screen.change_in_place(self, tab: BrowserTab, title: Str, label: Str) {
-  row = row_of(title)
-  was_at = tab.bounding_boxes(css("{row}, {row} .answer"))
-  @press(tab, menu_of(title))
-  @press(tab, css("[role=menuitemradio]", showing: label))
-  wait(100ms)
-  expect tab.bounding_boxes(css("{row}, {row} .answer")) == was_at
-}
-
-fn row_of(title: Str) -> Text { "#verdicts li:has([aria-label$=': change {title}'])" }
-
 test "a row stays put beside the list of connections, which the change sorts again" {
   set_time_limit(120s)
   for (screen, short_by) in [
-    (Screen { width: 1024, height: 768 }, 0.0),
+    (tablet, 0.0),
     (Screen { width: 1000, height: 700, is_touch: false }, 0.0),
-    (Screen { width: 375, height: 667 }, 200.0),
+    (phone, 200.0),
   ] {
-    tab = screen.open_after_joins(3)
+    tab = open_verdicts_after("jjj", screen: screen)
     screen.press(tab, "List")
     screen.scroll(tab, short_by)
-    screen.change_in_place(tab, "KC3 + piece 1318", "Reject")
+    change_in_place(tab, "KC3 + piece 1318", "Reject", screen)
     expect shown_wired(tab) == "576"
-    screen.change_in_place(tab, "KC3 + piece 1318", "Join")
+    change_in_place(tab, "KC3 + piece 1318", "Join", screen)
     expect shown_wired(tab) == "694"
   }
 }
 
 test "a row at the end of Verdicts stays put beside the table" {
   set_time_limit(120s)
-  screen = Screen { width: 1024, height: 768 }
-  tab = screen.open_after_joins(20)
+  tab = open_verdicts_after("j".repeat(20), screen: tablet)
   expect shown_wired(tab) == "1,342"
-  screen.scroll(tab, 200.0)
-  screen.change_in_place(tab, "KC2 + piece 1183", "Reject")
+  tablet.scroll(tab, 200.0)
+  change_in_place(tab, "KC2 + piece 1183", "Reject", tablet)
   expect shown_wired(tab) == "1,276"
 }
 
-const screens = [
-  Screen { width: 280, height: 650 },
-  Screen { width: 320, height: 568 },
-  Screen { width: 375, height: 667 },
-  Screen { width: 667, height: 375 },
-  Screen { width: 800, height: 1100 },
-  Screen { width: 1024, height: 768 },
-  Screen { width: 1000, height: 700, is_touch: false },
-  Screen { width: 1130, height: 700, is_touch: false },
-  Screen { width: 1130, height: 500, is_touch: false },
-]
-
 // The titles of the rows whose buttons can be pressed without scrolling.
-fn Screen.titles_in_sight(self, tab: BrowserTab) -> List<Text> {
+fn titles_in_sight(tab: BrowserTab, screen: Screen) -> List<Text> {
   list = tab.bounding_box(css(".scroller"))
-  (top, bottom) = (max(list.y, 0.0), min(list.y + list.height, F64(@height)))
+  (top, bottom) = (max(list.y, 0.0), min(list.y + list.height, F64(screen.height)))
   verdict_titles(tab).filter(title => {
     button = tab.bounding_box(menu_of(title))
     top <= button.y and button.y + button.height <= bottom
@@ -356,22 +279,22 @@ fn Screen.titles_in_sight(self, tab: BrowserTab) -> List<Text> {
 
 // Makes changes at random. A change can sort List again, rewrap the titles, the totals and the
 // question's rivals, or bring a warning, and most of that is above its row.
-fn Screen.change_at_random(self, seed: Int) {
-  tab = @open_after_joins(8)
+fn change_at_random(screen: Screen, seed: Int) {
+  tab = open_verdicts_after("j".repeat(8), screen: screen)
   tab.click("Check my work")
   var rng = random.new(seed)
   for _ in 0..5 {
     tab.click(["Table", "List"][rng.below(2)])
     tab.click("Ends")
-    @scroll(tab, F64(rng.below(2) * rng.below(250)))
+    screen.scroll(tab, F64(rng.below(2) * rng.below(250)))
     for _ in 0..3 {
       tab.set_storage_full(rng.below(3) == 0)
       label = ["Join", "Reject", "Not sure"][rng.below(3)]
-      in_sight = @titles_in_sight(tab)
+      in_sight = titles_in_sight(tab, screen)
       title = in_sight[rng.below(in_sight.size)]
-      @change_in_place(tab, title, label)
+      change_in_place(tab, title, label, screen)
       row = tab.bounding_box(css(row_of(title)))
-      expect @expect_saved_or_warned(tab).all(warning => not warning.overlaps(row))
+      expect expect_saved_or_warned(tab, screen).all(warning => not warning.overlaps(row))
     }
   }
 }
@@ -379,45 +302,39 @@ fn Screen.change_at_random(self, seed: Int) {
 test "at any size and scroll, no change moves or covers its row, or goes unsaved without a warning" {
   set_time_limit(5m)
   seed = each(0..screens.size)
-  screens[seed].change_at_random(seed)
+  change_at_random(screens[seed], seed)
 }
 
 // The warnings that are wholly on the screen.
-fn Screen.warnings_in_sight(self, tab: BrowserTab) -> List<BoundingBox> {
+fn warnings_in_sight(tab: BrowserTab, screen: Screen) -> List<BoundingBox> {
   warning = css(".alert", text: unsaved)
   if tab.count(warning) == 0 { return [] }
-  tab.bounding_boxes(warning).filter(it => @shows_whole(it))
+  tab.bounding_boxes(warning).filter(it => screen.shows_whole(it))
 }
 
 // Expects Verdicts to show what's saved, or else one warning in sight, which this returns.
-fn Screen.expect_saved_or_warned(self, tab: BrowserTab) -> List<BoundingBox> {
+fn expect_saved_or_warned(tab: BrowserTab, screen: Screen) -> List<BoundingBox> {
   notebook = json.decode<Notebook>(tab.stored(:unsent, "notebook") else "")
   saved = notebook.entries_for(first_specimen).map(it => "{outcome_of(it.answer)}").reversed()
-  warnings = @warnings_in_sight(tab)
+  warnings = warnings_in_sight(tab, screen)
   expect outcomes(tab) == saved or warnings.size == 1
   warnings
 }
 
-fn Screen.shows_whole(self, box: BoundingBox) -> Bool {
-  min(box.x, box.y) >= 0.0
-    and box.x + box.width <= F64(@width)
-    and box.y + box.height <= F64(@height)
-}
-
 test "a change that isn't saved gets a warning in sight of its row, until a save works" {
   set_time_limit(120s)
-  for screen in [Screen { width: 375, height: 667 }, Screen { width: 1024, height: 768 }] {
-    tab = screen.open_after_joins(3)
+  for screen in [phone, tablet] {
+    tab = open_verdicts_after("jjj", screen: screen)
     tab.set_storage_full(true)
     screen.scroll(tab, 0.0)
-    screen.change_in_place(tab, "KC3 + piece 1318", "Reject")
+    change_in_place(tab, "KC3 + piece 1318", "Reject", screen)
     (row, warnings) =
-      (tab.bounding_box(css(row_of("KC3 + piece 1318"))), screen.warnings_in_sight(tab))
+      (tab.bounding_box(css(row_of("KC3 + piece 1318"))), warnings_in_sight(tab, screen))
     expect warnings.size == 1 and not warnings[0].overlaps(row) and screen.shows_whole(row)
     expect tab.count(role(:alert)) == 1
 
     tab.set_storage_full(false)
-    screen.change_in_place(tab, "KC3 + piece 1318", "Not sure")
+    change_in_place(tab, "KC3 + piece 1318", "Not sure", screen)
     expect tab.count(css(".alert")) == 0
     tab.reload()
     open_pile(tab, :verdicts)
@@ -428,52 +345,55 @@ test "a change that isn't saved gets a warning in sight of its row, until a save
 test "at any size, a verdict or an undo that isn't saved gets a warning in sight" {
   set_time_limit(5m)
   screen = screens[each(0..screens.size)]
-  tab = screen.open_after_joins(0)
+  tab = open_verdicts_after("", screen: screen)
+
+  // These come between the taps on Verdicts and on Undo, which might otherwise make a double tap.
   for key in ["r", "j", "j"] { tab.press(key) }
   tab.set_storage_full(true)
 
   // A later join has ruled this question out, so the one on show stays and the page doesn't scroll.
   screen.press(tab, "Undo KC1 + piece 1057")
   wait(100ms)
-  expect screen.expect_saved_or_warned(tab).size == 1
+  expect verdict_count(tab) == "2"
+  expect expect_saved_or_warned(tab, screen).size == 1
   for key in ["j", "r", "n", "u"] {
     screen.scroll(tab, 0.0)
     tab.press(key)
     wait(100ms)
-    expect screen.expect_saved_or_warned(tab).size == 1
+    expect expect_saved_or_warned(tab, screen).size == 1
   }
 }
 
 test "at the end of a wide, low window, a row stays put though its change ends a warning" {
   set_time_limit(120s)
   screen = Screen { width: 1130, height: 500, is_touch: false }
-  tab = screen.open_after_joins(1)
+  tab = open_verdicts_after("j", screen: screen)
   tab.set_storage_full(true)
   tab.press("j")
   tab.scroll_by(css(".news"), 0.0, 1000.0)
   wait(100ms)
   expect tab.bounding_box(css("main")).y < 0.0
   tab.set_storage_full(false)
-  screen.change_in_place(tab, "KC3 + piece 1318", "Reject")
+  change_in_place(tab, "KC3 + piece 1318", "Reject", screen)
 }
 
 test "on a phone held sideways, the warning makes way for a row at the top of the screen" {
   set_time_limit(120s)
   screen = Screen { width: 667, height: 375 }
-  tab = screen.open_after_joins(3)
+  tab = open_verdicts_after("jjj", screen: screen)
   tab.set_storage_full(true)
   screen.scroll(tab, 0.0)
-  screen.change_in_place(tab, "PN2 + piece 814", "Reject")
+  change_in_place(tab, "PN2 + piece 814", "Reject", screen)
   (row, warnings) =
-    (tab.bounding_box(css(row_of("PN2 + piece 814"))), screen.warnings_in_sight(tab))
+    (tab.bounding_box(css(row_of("PN2 + piece 814"))), warnings_in_sight(tab, screen))
   expect row.y < 50.0 and warnings.size == 1 and not warnings[0].overlaps(row)
 }
 
 test "the heights that a change holds are let go when the window's width changes" {
   set_time_limit(120s)
   screen = Screen { width: 1440, height: 900, is_touch: false }
-  tab = screen.open_after_joins(3)
-  screen.change_in_place(tab, "KC3 + piece 1318", "Reject")
+  tab = open_verdicts_after("jjj", screen: screen)
+  change_in_place(tab, "KC3 + piece 1318", "Reject", screen)
   tab.resize(800, 900)
   wait(100ms)
   panels = tab.bounding_boxes(css("#bench, .wiring")).map(it => it.height)

@@ -2,7 +2,8 @@ import random
 import test_tabs { BrowserTab, css, open_tab, wait }
 import ../model
 import ../rules/cells { Join }
-import ../testing/pages { open_after, open_with }
+import ../testing/pages { notebook_on, open_after, open_page }
+import ../testing/screens { Screen, desktop }
 import ../testing/steps {
   open_pile, outcomes, pick_title, pile_sizes, queue_button, queue_titles, shown_news,
   shown_question, shown_wired, verdict_titles,
@@ -71,15 +72,12 @@ fn scrolled(tab: BrowserTab) -> F64 {
   tab.bounding_box(css(".scroller")).y - tab.bounding_box(css("#queue")).y
 }
 
-fn open_specimen_1() -> BrowserTab {
-  tab = open_with(`{"open": 1, "entries": []}`)
-  tab.resize(1440, 900)
-  tab
-}
+// This has room for fourteen rows, so a test needn't scroll the queue to click one of them.
+const tall_desktop = Screen { ..desktop, width: 1440, height: 900 }
 
 test "the queue stays at its top when U sends the row that was clicked far down" {
   set_time_limit(120s)
-  tab = open_specimen_1()
+  tab = open_page(screen: tall_desktop, saved: notebook_on(1))
   tab.click(queue_button(8))
   expect shown_question(tab) == "Does piece 792 continue PN3?"
   tab.press("j")
@@ -95,7 +93,7 @@ test "the queue stays at its top when U sends the row that was clicked far down"
 
 test "no verdict or undo scrolls the queue, wherever it is and whichever row has the focus" {
   set_time_limit(5m)
-  tab = open_specimen_1()
+  tab = open_page(screen: tall_desktop, saved: notebook_on(1))
   var rng = random.new(1)
   for distance in [0.0, 20.0, 250.0, 700.0, 30_000.0] {
     tab.scroll_by(css(".scroller"), 0.0, distance)
@@ -119,7 +117,7 @@ test "no verdict or undo scrolls the queue, wherever it is and whichever row has
 
 test "tabbing down the queue scrolls it" {
   set_time_limit(120s)
-  tab = open_specimen_1()
+  tab = open_page(screen: tall_desktop, saved: notebook_on(1))
   tab.focus(queue_button(1))
   for _ in 0..40 { tab.press("tab") }
   expect scrolled(tab) > 0.0 and tab.is_focused(queue_button(41))
