@@ -9,8 +9,8 @@ import ./rules/review { Answer }
 import ./testing/pages { notebook_on, open_page }
 import ./testing/screens { Screen, desktop }
 import ./testing/steps {
-  leads_to, open_pile, pick_row, pile_sizes, reach_row, shown_question, shown_stake, shown_table,
-  shown_wired,
+  leads_to, open_pile, outcome_of, pick_row, pile_sizes, reach_row, shown_question, shown_stake,
+  shown_table, shown_wired,
 }
 import ./tissue/anatomy { neurons }
 import ./tissue/specimen { Specimen, generate }
@@ -148,12 +148,6 @@ fn expect_ruled_out(tab: BrowserTab, expected: Expected, edit rng: Rng) {
       model.reason_against(specimen, joins, ruled_out[index]),
     ]
   }
-}
-
-table outcome_of(answer: Answer) -> Str {
-  :join   => "Joined"
-  :reject => "Rejected"
-  :unsure => "Not sure"
 }
 
 fn expect_verdicts(tab: BrowserTab, expected: Expected, edit rng: Rng) {

@@ -1,4 +1,4 @@
-// What the page shows of routes, on the cases that the owner worked out.
+// What the page shows of a question's route: its figure in the queue, its total and where it leads.
 import test_tabs { css, open_tab }
 import ./testing/pages { notebook_on, open_page }
 import ./testing/steps {

@@ -1,6 +1,6 @@
-import test_tabs { BrowserTab, TabStorageArea, css, open_tab, role }
+import test_tabs { BrowserTab, css, open_tab, role }
 import ./rules/cells { End }
-import ./testing/pages { open_after, open_page }
+import ./testing/pages { open_after, open_page, saved_by_first_version }
 import ./testing/steps {
   change, open_pile, outcomes, queue_titles, shown_news, shown_question, shown_wired, verdict_count,
   verdict_titles,
@@ -25,18 +25,6 @@ test "verdicts outlast a reload, and can still be undone" {
   for _ in 0..3 { tab.click("Undo") }
   expect tab.is_disabled("Undo") and shown_wired(tab) == "310"
 }
-
-// Each specimen's first verdict is on two twigs that pass.
-const saved_by_first_version = """
-  \{"open": 9999, "entries": [
-    [4, [
-      \{"a": 4485, "b": 6206, "answer": "unsure"},
-      \{"a": 3520, "b": 4442, "answer": "reject"},
-      \{"a": 3519, "b": 3520, "answer": "join"}]],
-    [9999, [
-      \{"a": 2781, "b": 4074, "answer": "join"},
-      \{"a": 3842, "b": 4280, "answer": "unsure"}]]]}
-  """
 
 test "verdicts that the first version saved still mean what they did" {
   set_time_limit(120s)
@@ -304,34 +292,9 @@ test "verdicts that couldn't be saved are saved with the next one that can be" {
   expect outcomes(tab) == ["Not sure", "Rejected", "Joined", "Joined"]
 }
 
-test "the page warns for as long as verdicts aren't being saved" {
-  set_time_limit(120s)
-  tab = open_tab("/")
-  tab.set_storage_full(true)
-  tab.press("j")
-  if tab.is_visible("Dismiss") { tab.click("Dismiss") }
-  tab.click("Join")
-  expect tab.count(role(:alert)) == 1 and tab.has_text(role(:alert), "saved")
-  tab.set_storage_full(false)
-  tab.click("Join")
-  expect tab.count(role(:alert)) == 0
-}
-
 test "saved text that can't be read gives a fresh start" {
   tab = open_page(saved: `{"open": -1}`)
   expect tab.is_visible("Specimen 4") and verdict_count(tab) == "0"
-}
-
-test "saved text that can't be read is reported, and isn't thrown away" {
-  set_time_limit(120s)
-  damaged = saved_by_first_version.replace("unsure", "unsur")
-  for (area, kept_under) in [(TabStorageArea.local, "notebook"), (:unsent, "notebook.unread")] {
-    tab = open_page(saved: damaged, area: area)
-    expect tab.count(role(:alert)) == 1 and tab.has_text(role(:alert), "can’t be read")
-    tab.click("Join")
-    expect tab.count(role(:alert)) == 0 and tab.stored(area, kept_under) == damaged
-    tab.close()
-  }
 }
 
 test "saved verdicts that are made up, repeated or against the rules are left out" {

@@ -36,6 +36,18 @@ pub fn notebook_on(number: SpecimenNumber, entries: [Entry] = []) -> Text {
   json.encode(notebook)
 }
 
+// Each specimen's first verdict is on two twigs that pass.
+pub const saved_by_first_version = """
+  \{"open": 9999, "entries": [
+    [4, [
+      \{"a": 4485, "b": 6206, "answer": "unsure"},
+      \{"a": 3520, "b": 4442, "answer": "reject"},
+      \{"a": 3519, "b": 3520, "answer": "join"}]],
+    [9999, [
+      \{"a": 2781, "b": 4074, "answer": "join"},
+      \{"a": 3842, "b": 4280, "answer": "unsure"}]]]}
+  """
+
 // Opens the first specimen as if each of these questions had been given this answer.
 pub fn open_after(joins: [Join], answer: Answer) -> BrowserTab {
   entries = joins.map(join => Entry { a: join.a.id, b: join.b.id, answer })

@@ -1,6 +1,10 @@
 // What the page tests read from the page, and the steps that they take on it.
 import test_tabs { BrowserTab, css, role, wait }
 import ./screens { Screen, desktop }
+import ../model
+import ../rules/cells { Join }
+import ../rules/review { Answer }
+import ../tissue/specimen { Specimen }
 
 // The text of the one element that matches.
 fn text_of(tab: BrowserTab, selector: Str) -> Text {
@@ -61,6 +65,12 @@ pub fn pick_row(tab: BrowserTab, place: Int) {
 
 pub fn pick_title(tab: BrowserTab, title: Str) { tab.click(css("#queue .title", text: title)) }
 
+pub table outcome_of(answer: Answer) -> Str {
+  :join   => "Joined"
+  :reject => "Rejected"
+  :unsure => "Not sure"
+}
+
 pub fn verdict_titles(tab: BrowserTab) -> List<Text> { tab.texts(css("#verdicts .title")) }
 pub fn outcomes(tab: BrowserTab) -> List<Text> { tab.texts(css("#verdicts .outcome")) }
 pub fn row_of(title: Str) -> Text { "#verdicts li:has([aria-label$=': change {title}'])" }
@@ -80,4 +90,16 @@ pub fn change_in_place(tab: BrowserTab, title: Str, label: Str, screen: Screen) 
   change(tab, title, label, screen: screen)
   wait(100ms)
   expect tab.bounding_boxes(row_and_button) == was_at
+}
+
+// Expects the first fifteen rows of the queue to be the model's.
+pub fn expect_top_of_queue(
+  tab: BrowserTab,
+  specimen: Specimen,
+  joins: [Join],
+  dismissed: [Join] = [],
+) {
+  top = model.queue(specimen, joins, dismissed: dismissed)[..15]
+  expect queue_titles(tab)[..15] == top.map(it => model.title(specimen, joins, it.join))
+  expect tab.texts(css("#queue .gain"))[..15] == top.map(it => it.figure())
 }
