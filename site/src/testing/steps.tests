@@ -103,3 +103,9 @@ pub fn expect_top_of_queue(
   expect queue_titles(tab)[..15] == top.map(it => model.title(specimen, joins, it.join))
   expect tab.texts(css("#queue .gain"))[..15] == top.map(it => it.figure())
 }
+
+pub fn open_specimen(tab: BrowserTab, from: Int, to: Int) {
+  tab.click("Specimen {from}")
+  tab.type(css("dialog input"), "{to}")
+  tab.click("Open")
+}

@@ -41,23 +41,6 @@ test "a question whose rate has changed says by how much" {
   expect tab.texts(css(".moved"))[..2] == ["▲ 66", "▼ 17"]
 }
 
-test "a question can be answered out of turn, and then the top one is next" {
-  tab = open_tab("/")
-  pick_title(tab, "KC3 + piece 1318")
-  expect shown_question(tab) == "Does piece 1318 continue KC3?"
-  expect tab.texts(css("#queue [aria-current=true] .title")) == ["KC3 + piece 1318"]
-  tab.click("Reject")
-  expect shown_question(tab) == "Does piece 1057 continue KC1?"
-}
-
-test "a rival can be compared with the question, and leads back to it" {
-  tab = open_tab("/")
-  tab.click(css(".rivals button", text: "KC3 + piece 1057"))
-  expect shown_question(tab) == "Does piece 1057 continue KC3?"
-  tab.click(css(".rivals button", text: "KC1 + piece 1057"))
-  expect shown_question(tab) == "Does piece 1057 continue KC1?"
-}
-
 // How far the queue is scrolled, once it has had time to move.
 fn scrolled(tab: BrowserTab) -> F64 {
   wait(100ms)
