@@ -95,6 +95,9 @@ class Tab:
     def expect_verdicts(self, count):
         self.expect(VERDICT_COUNT, str(count))
 
+    def expect_text(self, selector, text):
+        self.expect(f"document.querySelector({json.dumps(selector)})?.textContent", text)
+
     def give(self, keys):
         """Presses each key, and waits for it to give or undo a verdict."""
         for key in keys:

@@ -20,7 +20,7 @@ def crash(url, profile):
         # Chromium writes these three to the disk meanwhile, and then holds the rest in memory.
         time.sleep(8)
         tab.give("jrjnjjrjjj")
-        tab.expect("document.querySelector('#wired b').textContent", "1,090")
+        tab.expect_text("#wired b", "1,090")
         time.sleep(3)
         return tab.verdicts()
 

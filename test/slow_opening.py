@@ -78,39 +78,63 @@ def open_slowly(tab, url, storage):
     tab.call("Page.removeScriptToEvaluateOnNewDocument", **hold)
 
 
+def says_it_is_still_opening(tab, url):
+    tab.open(url)
+    tab.give("j")
+    open_slowly(tab, url, note_storage(tab))
+    tab.press("j")
+    tab.expect_text(".news", "The page was still opening, so that changed nothing.")
+    tab.expect_text("#wired b", "476")
+
+    # Start over closes its dialog, and opens none to ask.
+    click_each(SPECIMENS, "dialog .danger")(tab)
+    tab.expect("!document.querySelector('dialog')", True)
+    tab.expect_verdicts(1)
+
+    tab.run("release()")
+    tab.wait_until_open()
+    tab.give("j")
+    tab.expect_text("#wired b", "594")
+
+
+def loses_no_verdict(tab, url):
+    tab.open(url)
+    empty = note_storage(tab)
+    tab.give("j")
+    stale = note_storage(tab)
+    tab.give("rj")
+    open_specimen(tab, 7)
+    tab.expect_verdicts(0)
+    tab.give("nj")
+    note_storage(tab)
+    given = saved_verdicts(tab)
+
+    trials = [(empty, name, given) for name in list(EARLY_STEPS)[:3]]
+    trials += [(stale, name, given[1:]) for name in EARLY_STEPS]
+    for storage, name, untouched in trials:
+        open_slowly(tab, url, storage)
+        tab.expect_verdicts(len(given) - len(untouched))
+        EARLY_STEPS[name](tab)
+        time.sleep(0.2)
+        tab.run("release()")
+        tab.wait_until_open()
+        time.sleep(0.3)
+        kept = saved_verdicts(tab)
+        if [verdict for verdict in kept if verdict in untouched] != untouched:
+            sys.exit(f"{name} left {kept} of {given}")
+
+    # Once it's open, the page takes an answer again.
+    tab.expect_verdicts(2)
+    tab.give("j")
+
+
 def main():
     url = serve_or_skip()
-    with tempfile.TemporaryDirectory(ignore_cleanup_errors=True) as profile:
-        with start_and_then_kill(profile) as tab:
-            tab.call("Page.enable")
-            tab.open(url)
-            empty = note_storage(tab)
-            tab.give("j")
-            stale = note_storage(tab)
-            tab.give("rj")
-            open_specimen(tab, 7)
-            tab.expect_verdicts(0)
-            tab.give("nj")
-            note_storage(tab)
-            given = saved_verdicts(tab)
-
-            trials = [(empty, name, given) for name in list(EARLY_STEPS)[:3]]
-            trials += [(stale, name, given[1:]) for name in EARLY_STEPS]
-            for storage, name, untouched in trials:
-                open_slowly(tab, url, storage)
-                tab.expect_verdicts(len(given) - len(untouched))
-                EARLY_STEPS[name](tab)
-                time.sleep(0.2)
-                tab.run("release()")
-                tab.wait_until_open()
-                time.sleep(0.3)
-                kept = saved_verdicts(tab)
-                if [verdict for verdict in kept if verdict in untouched] != untouched:
-                    sys.exit(f"{name} left {kept} of {given}")
-
-            # Once it's open, the page takes an answer again.
-            tab.expect_verdicts(2)
-            tab.give("j")
+    for check in [says_it_is_still_opening, loses_no_verdict]:
+        with tempfile.TemporaryDirectory(ignore_cleanup_errors=True) as profile:
+            with start_and_then_kill(profile) as tab:
+                tab.call("Page.enable")
+                check(tab, url)
 
 
 main()

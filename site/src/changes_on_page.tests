@@ -1,9 +1,9 @@
 // What changing a verdict's answer does to the wiring, the queue and the other verdicts.
-import test_tabs { css }
+import test_tabs { css, open_tab }
 import ./testing/pages { notebook_on, open_page, open_verdicts_after }
 import ./testing/steps {
-  change, open_pile, outcomes, pick_row, pick_title, pile_sizes, shown_news, shown_question,
-  shown_wired, verdict_titles,
+  change, open_pile, outcomes, pick_row, pick_title, pile_sizes, queue_titles, shown_news,
+  shown_question, shown_wired, verdict_titles,
 }
 
 with test_tabs
@@ -97,6 +97,18 @@ test "a change to a join that's impossible is refused, and the menu and the news
   change(tab, "KC3 + piece 1057", "Reject")
   change(tab, "KC1 + piece 1057", "Join")
   expect shown_news(tab) == "Changed to Join: 166 synapses wired, 2 other questions ruled out."
+}
+
+test "a change that's refused leaves a picked question on show" {
+  set_time_limit(120s)
+  tab = open_tab("/")
+  for key in ["r", "j"] { tab.press(key) }
+  expect queue_titles(tab)[4] == "PN3 + piece 814"
+  pick_row(tab, 5)
+  open_pile(tab, :verdicts)
+  change(tab, "KC1 + piece 1057", "Join One of its ends is already joined")
+  expect shown_news(tab) == "Can’t change to Join: one of its ends is already joined."
+  expect shown_question(tab) == "Does piece 814 continue PN3?" and shown_wired(tab) == "476"
 }
 
 test "a newer rejection outlasts a change that rules its question out, and a reload" {

@@ -8,8 +8,8 @@ import ./rules/review { Review }
 import ./testing/pages { notebook_on, open_page, open_verdicts_after }
 import ./testing/screens { Screen, desktop, phone, screens, tablet }
 import ./testing/steps {
-  change_in_place, choice, menu_of, open_pile, row_at, row_of, shown_wired, verdict_count,
-  verdict_titles,
+  change_in_place, choice, menu_of, open_pile, queue_button, row_at, row_of, shown_question,
+  shown_wired, verdict_count, verdict_titles,
 }
 import ./testing/warnings { expect_saved_or_warned }
 import ./tissue/specimen { generate }
@@ -75,6 +75,27 @@ test "at the end of a wide, low window, a row stays put though its change ends a
   expect tab.bounding_box(css("main")).y < 0.0
   tab.set_storage_full(false)
   change_in_place(tab, "KC3 + piece 1318", "Reject", screen)
+}
+
+test "on a phone, a pick after a change scrolls up to its question" {
+  set_time_limit(120s)
+  tab = open_page(screen: phone)
+  for _ in 0..3 {
+    tab.tap(role(:button, "Join"))
+    wait(1s)  // A quicker tap would be the second of a double tap.
+  }
+
+  open_pile(tab, :verdicts)
+  phone.scroll(tab, 0.0)
+  change_in_place(tab, "KC3 + piece 1318", "Reject", phone)
+  heading = tab.bounding_box(css("#question"))
+  expect shown_wired(tab) == "576" and heading.y + heading.height < 0.0
+
+  open_pile(tab, :queue)
+  tab.tap(queue_button(2))
+  wait(100ms)
+  expect shown_question(tab) == "Does piece 1691 continue MBO2?"
+  expect phone.shows_whole(tab.bounding_box(css("#question")))
 }
 
 test "the heights that a change holds are let go when the window's width changes" {

@@ -1,7 +1,7 @@
 // Answering and undoing, and which question is on show afterwards.
 import test_tabs { css, open_tab }
 import ./model
-import ./testing/steps { pick_title, shown_news, shown_question }
+import ./testing/steps { pick_title, shown_news, shown_question, shown_stake, shown_wired }
 import ./tissue/specimen { first_specimen }
 
 with test_tabs
@@ -38,4 +38,20 @@ test "a question can be answered out of turn, and then the top one is next" {
   expect tab.texts(css("#queue [aria-current=true] .title")) == ["KC3 + piece 1318"]
   tab.click("Reject")
   expect shown_question(tab) == "Does piece 1057 continue KC1?"
+}
+
+test "an undo leaves a connection, and asks its question again" {
+  set_time_limit(120s)
+  tab = open_tab("/")
+  for key in ["j", "n", "j"] { tab.press(key) }
+  tab.click("MBO2 → MBO2: 72 synapses")
+  expect shown_stake(tab)
+    == "72 synapses from this mushroom body output neuron to itself, which hints at a wrong join."
+
+  tab.press("u")
+  expect shown_question(tab) == "Does piece 1318 continue MBO2?" and shown_wired(tab) == "476"
+  expect shown_news(tab) == "Undid the join: 118 synapses loose again."
+  tab.press("u")
+  expect shown_question(tab) == "Does piece 1318 continue KC3?"
+  expect shown_news(tab) == "Undid the verdict, and the question is open again."
 }

@@ -3,7 +3,7 @@ import ./model
 import ./rules/cells { Cells }
 import ./testing/pages { open_page }
 import ./testing/screens { Screen, desktop }
-import ./testing/steps { pick_title, shown_question }
+import ./testing/steps { chosen_views, pick_title, shown_question }
 import ./tissue/specimen { first_specimen, generate }
 
 with test_tabs
@@ -129,4 +129,14 @@ test "the camera flies in from the whole brain, and a drag on the way stops only
   wait(3s)
   expect tab.attribute("Rock to show depth", "aria-pressed") == "false"
   expect color_near_end(tab, 1, -1) == :blue
+}
+
+test "a view's key leaves a connection, and goes back to the question" {
+  set_time_limit(120s)
+  tab = open_tab("/")
+  for key in ["j", "n"] { tab.press(key) }
+  tab.click("ORN1 → PN2: 15 synapses")
+  expect shown_question(tab) == "ORN1 → PN2" and chosen_views(tab).is_empty()
+  tab.press("2")
+  expect shown_question(tab) == "Does piece 1318 continue MBO2?" and chosen_views(tab) == ["Piece"]
 }

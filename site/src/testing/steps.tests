@@ -19,6 +19,11 @@ pub fn shown_news(tab: BrowserTab) -> Text { text_of(tab, ".news") }
 pub fn shown_wired(tab: BrowserTab) -> Text { text_of(tab, "#wired b") }
 pub fn leads_to(tab: BrowserTab) -> List<Text> { tab.texts(css(".leads button")) }
 
+// Whichever of Ends, Piece and Brain is chosen.
+pub fn chosen_views(tab: BrowserTab) -> List<Text> {
+  tab.texts(css(".segmented [aria-pressed=true]"))
+}
+
 // The wiring table, a row after another.
 pub fn shown_table(tab: BrowserTab) -> List<Int> {
   tab.texts(css(".matrix tbody td")).map(text => if text == "" { 0 } else { text.to_int() else -1 })

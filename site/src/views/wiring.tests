@@ -1,4 +1,4 @@
-import test_tabs { BoundingBox, BrowserTab, css, open_tab }
+import test_tabs { BoundingBox, BrowserTab, css, open_tab, wait }
 import ../model
 import ../picture/clearance { gap_to_label, points_along }
 import ../testing/pages { open_after }
@@ -102,6 +102,11 @@ test "a mended specimen's wires don't run behind the labels in their way" {
   expect_clear(tab, "PN1", "KC3", "KC2")
 }
 
+// The cells of List's rows, a row after another.
+fn listed_connections(tab: BrowserTab) -> List<Text> {
+  tab.texts(css(".connections tbody td")).filter(it => it != "")
+}
+
 test "the list and its download have the table's connections" {
   tab = open_tab("/")
   tab.click("Join")
@@ -115,11 +120,24 @@ test "the list and its download have the table's connections" {
 
   tab.click("List")
   strongest = expected.sorted_by(it => -it.2)[..5].flat_map(it => [it.0, it.1, "{it.2}"])
-  expect tab.texts(css(".connections tbody td")).filter(it => it != "")[..15] == strongest
+  expect listed_connections(tab)[..15] == strongest
   tab.click("CSV")
   expect tab.downloads().map(file => (file.name, file.text())) == [
     ("wiring-4.csv", "from,to,synapses\n" + expected.map(it => "{it.0},{it.1},{it.2}\n").join("")),
   ]
+}
+
+test "a search narrows the list, and not its download" {
+  set_time_limit(120s)
+  tab = open_tab("/")
+  tab.press("j")
+  tab.click("List")
+  tab.type("Find a cell", "KC1")
+  wait(1s)
+  expect listed_connections(tab) == ["KC1", "MBO1", "71", "KC1", "MBO2", "57", "KC1", "APL", "38"]
+  tab.click("CSV")
+  rows = tab.downloads()[0].text().lines()[1..].map(line => "{line}")
+  expect rows.size == 13 and rows[0] == "ORN1,LN,44" and rows[12] == "LH3,LH1,3"
 }
 
 test "typing a cell's name into the list's search gives no verdicts" {

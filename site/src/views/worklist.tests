@@ -4,7 +4,8 @@ import ../model
 import ../testing/pages { notebook_on, open_page }
 import ../testing/screens { Screen, desktop }
 import ../testing/steps {
-  expect_top_of_queue, pick_title, queue_button, queue_titles, shown_question, shown_wired,
+  chosen_views, expect_top_of_queue, pick_row, pick_title, queue_button, queue_titles,
+  shown_question, shown_wired,
 }
 import ../tissue/specimen { first_specimen, generate }
 
@@ -119,4 +120,14 @@ test "the map rings the place that the question is about" {
   (x, y) = (box.width / 2.0 - 0.7 * scale, box.height / 2.0 + 3.0 * scale)
   color = tab.color_at(map, x + 6.0 + 1.5 * scale, y)
   expect color.a > 100 and min(color.r, color.g) > 200
+}
+
+test "a click on the map shows the whole brain, and keeps a picked question" {
+  set_time_limit(120s)
+  tab = open_tab("/")
+  expect queue_titles(tab)[11] == "MBO1 + piece 1082"
+  pick_row(tab, 12)
+  expect tab.is_visible("No connection between two cells would change yet.")
+  tab.click("Show the whole brain")
+  expect chosen_views(tab) == ["Brain"] and shown_question(tab) == "Does piece 1082 continue MBO1?"
 }
