@@ -4,6 +4,7 @@ import widgets/dialog
 import widgets/tooltips { Tooltips }
 import ./commands { Action, action_for }
 import ./notebook { Notebook }
+import ./saving
 import ./session
 import ./viewer
 import ./views/bench { Bench }
@@ -17,9 +18,14 @@ import ./views/worklist { Worklist }
 // Starting over can't be undone, so nothing on the page does it without a yes.
 claim before Notebook.erase(_, _, _) { dialog.confirm returned true }
 
-// Nothing is written to the browser's storage while the page opens.
-claim before Storage.set(_, _, _) { session.may_save returned true }
-claim before Storage.set_if_unchanged(_, _, _, _) { session.may_save returned true }
+// Nothing is written to the browser's storage unless `begin_save` agrees and the page has opened.
+claim before Storage.set(_, _, _) {
+  saving.saved_notebook.has_opened returned true and session.begin_save returned true
+}
+
+claim before Storage.set_if_unchanged(_, _, _, _) {
+  saving.saved_notebook.has_opened returned true and session.begin_save returned true
+}
 
 type Dialog = help | specimens
 
@@ -42,7 +48,7 @@ view Page() {
     class="dark desk"
     class.held={session.is_revising}
     style.--last-height="{@height.pixels}px"
-    aria-busy={session.is_opening}
+    aria-busy={session.saved.is_opening}
     on.mount={@height.watch(element)}
     on.keydown={if @open_dialog is none and action_for(event) is some(action) { run(action) }}
   >

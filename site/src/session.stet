@@ -1,59 +1,22 @@
-// The page's state. Only the specimen and the verdicts are kept, and every figure follows from
-// them.
-import storage
+// The page's state, and the actions that change it. Only the specimen and the verdicts are kept,
+// and every figure follows from them.
 import ./history { find_ruled_out }
 import ./names { names_of }
 import ./news
-import ./notebook { Entry, Notebook, SpecimenNumber, entries_of, restore }
+import ./notebook { Entry, SpecimenNumber, entries_of, restore }
 import ./rules/cells { Join }
 import ./rules/connections { CellPair, list_connections }
 import ./rules/queue { rank, rivals_of }
 import ./rules/review { Answer, Review }
 import ./rules/routes { Question }
 import ./rules/wiring { count_wired, tally }
+import ./saving { saved_notebook }
 import ./tissue/anatomy { neurons }
 import ./tissue/specimen { generate }
 
-// The first version saved here. That's only read now, and stands in until the first save below.
-live first_notebook = storage.slot("notebook", Notebook {}, on.outside_change: load())
+pub live saved = saved_notebook(on.outside_change: load())
 
-// In any other area, a browser that's killed can lose the last minute's verdicts.
-live notebook = storage.slot(
-  "notebook",
-  @first_notebook.value,
-  area: :unsent,
-  shows_notice: false,
-  on.outside_change: load(),
-)
-
-pub live is_unsaved = @notebook.has_failed
-
-// Stet's own notice would cover the answers, and doesn't come back once it's dismissed.
-pub live warning: Text? = if @is_unsaved {
-  news.unsaved
-} else if @notebook.is_unreadable or (@notebook.found is none and @first_notebook.is_unreadable) {
-  news.unreadable
-} else {
-  none
-}
-
-// After a crash, the page opens with an older notebook. Stet puts the newest back a moment later.
-pub var is_opening = true
-
-task finish_opening {
-  // Stet doesn't say when it has found nothing to put back, but a read of any file waits until it
-  // has looked. test/slow_opening.py checks that.
-  _ = await Storage.get_file("notebook")
-  @is_opening = false
-}
-
-// A save while the page opens would write the older notebook over the newest.
-pub fn may_save() -> Bool {
-  if @is_opening { @latest_news = news.too_early }
-  not @is_opening
-}
-
-pub var specimen_number = @notebook.value.open
+pub var specimen_number = @saved.open_specimen
 pub var specimen = generate(@specimen_number)
 pub var review = saved_review()
 
@@ -113,12 +76,45 @@ pub fn choose(join: Join?) {
   inspect(none)
 }
 
+// What an action is about to save. `amend` undoes or changes a verdict that has this answer.
+type Intent = decide(Join) | amend(Join, Answer) | open_specimen | start_over
+
+// Every action that saves starts here. If the save mustn't happen, this says why in the news, and
+// returns false.
+fn begin_save(intent: Intent) -> Bool {
+  // A save while the page opens would write an older notebook over the newest.
+  if not @saved.has_opened() {
+    @latest_news = news.too_early
+    return false
+  }
+
+  still_applies = match intent {
+    // These write the specimen's whole list of verdicts, so they first take in another tab's.
+    :decide(join) => catch_up() and @review.is_open(join)
+    :amend(join, answer) => catch_up() and @review.verdicts.get(join) == answer
+
+    // These leave another tab's verdicts as they are, so they take nothing in until they've saved.
+    :open_specimen | :start_over => true
+  }
+
+  if not still_applies { @latest_news = news.overtaken }
+  still_applies
+}
+
+// A click can come before word of another tab's save. This loads any such save, and returns whether
+// the same specimen is still open.
+fn catch_up() -> Bool {
+  shown = copy @specimen_number
+  @saved.read_again()
+  @specimen_number == shown
+}
+
 pub fn decide(answer: Answer) {
   if @inspected is not none { return }
   join = copy (@current?.join else return)
-  if not catch_up(it => it.is_open(join)) { return }
+  if not begin_save(:decide(join)) { return }
   (cell, piece) = names_of(@review.cells, join)
-  effect = amend(it => it.decide(join, answer))
+  effect = apply(it => it.decide(join, answer))
   choose(none)
   @latest_news = news.of_verdict(answer, cell, piece, effect)
 }
@@ -126,8 +122,8 @@ pub fn decide(answer: Answer) {
 // Takes back any verdict, and asks its question again.
 pub fn undo(join: Join) {
   answer = copy (@review.verdicts.get(join) else return)
-  if not catch_up(it => it.verdicts.get(join) == answer) { return }
-  effect = amend(it => it.undo(join))
+  if not begin_save(:amend(join, answer)) { return }
+  effect = apply(it => it.undo(join))
   choose(join)
   @latest_news = news.of_undoing(answer, @review.is_open(join), effect)
 }
@@ -139,35 +135,24 @@ pub fn undo_last() {
 // Gives any verdict another answer, where it stands.
 pub fn change_answer(join: Join, answer: Answer) {
   before = copy (@review.verdicts.get(join) else return)
-  if answer == before or not catch_up(it => it.verdicts.get(join) == before) { return }
+  if answer == before or not begin_save(:amend(join, before)) { return }
   if @review.obstacle_to(join, answer) is some(obstacle) {
     @latest_news = news.of_refusal(obstacle)
     return
   }
 
-  effect = amend(it => it.change(join, answer))
+  effect = apply(it => it.change(join, answer))
   choose(none)
   @revised = join
   @latest_news = news.of_change(before, answer, effect)
 }
 
-// A click can come before word of another tab's save, which saving would then write over. This
-// takes in any such save, and returns whether what was clicked can go ahead.
-fn catch_up(applies_to: fn(Review) -> Bool) -> Bool {
-  if not may_save() { return false }
-  shown = copy @specimen_number
-  @notebook.read_again()
-  if @specimen_number == shown and applies_to(@review) { return true }
-  @latest_news = news.overtaken
-  false
-}
-
 // Changes the verdicts, saves them, and measures what that did.
-fn amend(change: fn(edit Review)) -> news.Effect {
+fn apply(change: fn(edit Review)) -> news.Effect {
   (wired_before, ruled_out_before) = (@wired, @ruled_out.size)
   @rates_before = Map.of(@questions, it => (it.join, it.route.rate()))
   change(edit @review)
-  save()
+  @saved.keep(@specimen_number, entries_of(@review))
   news.Effect {
     synapses: (@wired - wired_before).abs(),
     questions: (@ruled_out.size - ruled_out_before).abs(),
@@ -175,27 +160,32 @@ fn amend(change: fn(edit Review)) -> news.Effect {
 }
 
 pub fn open(number: SpecimenNumber) {
-  if not may_save() { return }
-  @notebook.change(it => it.open = number)
+  if not begin_save(:open_specimen) { return }
+  @saved.set_open(number)
   load()
 }
 
-pub fn start_over(number: SpecimenNumber, agreed: [Entry]) {
-  @notebook.change(it => it.erase(number, agreed))
+// What Start over asks about. Another tab may give verdicts, or open a different specimen, before
+// the researcher has answered.
+pub data Erasure { specimen: SpecimenNumber, entries: List<Entry> }
+
+// Returns none if the page can't start over yet, and so shouldn't ask.
+pub fn begin_start_over() -> Erasure? {
+  if not begin_save(:start_over) { return none }
+  Erasure { specimen: @specimen_number, entries: @saved.entries_for(@specimen_number) }
+}
+
+pub fn finish_start_over(agreed: Erasure) {
+  @saved.erase(agreed.specimen, agreed.entries)
   load()
-  spared = @notebook.value.entries_for(number).size
+  spared = @saved.entries_for(agreed.specimen).size
   if spared > 0 { @latest_news = news.of_sparing(spared) }
-}
-
-fn save() {
-  (number, entries) = (@specimen_number, entries_of(@review))
-  @notebook.change(it => it.keep(number, entries))
 }
 
 // This also runs when another tab saves, so that neither writes over the other's verdicts.
 fn load() {
-  if @notebook.value.open != @specimen_number {
-    @specimen_number = @notebook.value.open
+  if @saved.open_specimen != @specimen_number {
+    @specimen_number = @saved.open_specimen
     @specimen = generate(@specimen_number)
   }
 
@@ -205,6 +195,4 @@ fn load() {
   @latest_news = ""
 }
 
-pub fn saved_entries() -> List<Entry> { @notebook.value.entries_for(@specimen_number).list() }
-
-fn saved_review() -> Review { restore(@specimen, saved_entries()) }
+fn saved_review() -> Review { restore(@specimen, @saved.entries_for(@specimen_number)) }

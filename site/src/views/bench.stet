@@ -22,7 +22,7 @@ pub view Bench(on.another_specimen) {
       }
     </Stage>
     <div class="decision">
-      if session.warning is some(warning) { <Warning text={warning}/> }
+      if session.saved.warning is some(warning) { <Warning text={warning}/> }
       if session.inspected is not none {
         <button class="primary" autofocus on.click={session.inspect(none)}>
           "Back to proofreading"

@@ -14,23 +14,20 @@ pub view SpecimenDialog(on.close) {
   action start_over() {
     skip if running
 
-    if not session.may_save() {
+    erasure = session.begin_start_over() else {
       on.close()
       return
     }
 
-    // Another tab may give verdicts, or open a different specimen, while this waits for an answer.
-    asked_about = copy session.specimen_number
-    entries = session.saved_entries()
     verdicts = session.review.verdicts.size.with_noun("verdict", "verdicts")
-    title = "Erase your {verdicts} on specimen {asked_about}?"
+    title = "Erase your {verdicts} on specimen {erasure.specimen}?"
     if await dialog.confirm(
       title,
       detail: "This can’t be undone.",
       accept: "Erase",
       is_destructive: true,
     ) {
-      session.start_over(asked_about, entries)
+      session.finish_start_over(erasure)
       await on.close()
     }
   }

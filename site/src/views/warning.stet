@@ -14,7 +14,7 @@ pub view Warning(text: Str) {
   }
 
   <p class="alert danger" role="alert" on.mount={watch(element)}>{text}</p>
-  if session.is_unsaved and not @is_in_sight { <FloatingCopy text={text}/> }
+  if session.saved.has_failed and not @is_in_sight { <FloatingCopy text={text}/> }
 }
 
 // This keeps to the top of the screen, unless the row that was just changed is up there.
