@@ -38,9 +38,6 @@
   min-height: 36rem;
 }
 
-/* A browser would scroll the page to follow a row of the wiring panel that a change has moved. */
-.desk.held { overflow-anchor: none; }
-
 /* More rows of choices take their room from the picture, so that the answers stay where they are. */
 .bench { grid-area: bench; display: grid; grid-template: minmax(0, 1fr) auto / minmax(0, 1fr); }
 .decision { display: grid; grid-template-columns: minmax(0, 1fr); gap: 0.55rem; padding: 0.8rem 1.1rem 0.5rem; border-top: 1px solid var(--border); }
@@ -62,10 +59,6 @@
     min-height: max(30rem, 74svh);
     border-bottom: 1px solid var(--border);
   }
-
-  /* While answers are being changed, the picture gives or takes whatever room the text needs. */
-  .desk.held { height: var(--last-height); }
-  .desk.held .bench { min-height: 0; grid-template-rows: minmax(0, 1fr) auto; }
 }
 
 @media (max-width: 44rem) {

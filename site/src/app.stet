@@ -1,15 +1,14 @@
-import browser
 import icons { Icon }
 import widgets/dialog
 import widgets/tooltips { Tooltips }
 import ./commands { Action, action_for }
+import ./holding { HeldPage }
 import ./notebook { Notebook }
 import ./saving
 import ./session
 import ./viewer
 import ./views/bench { Bench }
 import ./views/help { HelpDialog }
-import ./views/holding { last_height }
 import ./views/masthead { Masthead }
 import ./views/specimens { SpecimenDialog }
 import ./views/wiring { Wiring }
@@ -42,14 +41,9 @@ fn run(action: Action) {
 }
 
 view Page() {
-  live height = last_height()
-
-  <main
+  <HeldPage
     class="dark desk"
-    class.held={session.is_revising}
-    style.--last-height="{@height.pixels}px"
     aria-busy={session.saved.is_opening}
-    on.mount={@height.watch(element)}
     on.keydown={if @open_dialog is none and action_for(event) is some(action) { run(action) }}
   >
     <Masthead><Tools/></Masthead>
@@ -60,7 +54,7 @@ view Page() {
     if @open_dialog == :specimens { <SpecimenDialog on.close={@open_dialog = none}/> }
     <dialog.ConfirmDialog/>
     <Tooltips/>
-  </main>
+  </HeldPage>
 }
 
 view Tools() {

@@ -1,6 +1,7 @@
 // The page's state, and the actions that change it. Only the specimen and the verdicts are kept,
 // and every figure follows from them.
 import ./history { find_ruled_out }
+import ./holding
 import ./names { names_of }
 import ./news
 import ./notebook { Entry, SpecimenNumber, entries_of, restore }
@@ -25,10 +26,6 @@ var chosen: Join? = none
 
 // A connection that's being looked at. The question waits meanwhile, and can't be answered.
 pub var inspected: CellPair? = none
-
-// The verdict that was just changed in Verdicts, while the researcher is still at work there.
-pub var revised: Join? = none
-pub live is_revising = @revised is not none
 
 // Each question's rate before the last verdict, for showing how the queue has changed.
 pub var rates_before: Map<Join, Int>? = none
@@ -65,15 +62,18 @@ pub live connections = list_connections(@counts, @counts_if_joined)
 
 pub fn inspect(pair: CellPair?) {
   @inspected = pair
-  stop_revising()
+  holding.release()
 }
 
-pub fn stop_revising() { @revised = none }
+pub fn choose(join: Join?) {
+  show_question(join)
+  holding.release()
+}
 
 // With none, this goes to the top of the queue.
-pub fn choose(join: Join?) {
+fn show_question(join: Join?) {
   @chosen = join
-  inspect(none)
+  @inspected = none
 }
 
 // What an action is about to save. `amend` undoes or changes a verdict that has this answer.
@@ -142,8 +142,8 @@ pub fn change_answer(join: Join, answer: Answer) {
   }
 
   effect = apply(it => it.change(join, answer))
-  choose(none)
-  @revised = join
+  show_question(none)
+  holding.hold(join)
   @latest_news = news.of_change(before, answer, effect)
 }
 

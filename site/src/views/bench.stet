@@ -2,6 +2,7 @@
 import ./question { Answers, ConnectionHeading, Finished, Gauges, Heading, LeadsTo, Rivals }
 import ./stage { Stage }
 import ./warning { Warning }
+import ../holding { scroll_unless_held }
 import ../session
 import ../viewer
 
@@ -10,7 +11,7 @@ pub view Bench(on.another_specimen) {
   task come_into_view {
     restart on session.current?.join, session.inspected, viewer.framing
 
-    if not session.is_revising { Window.scroll_into_view("bench") }
+    scroll_unless_held("bench")
   }
 
   <section id="bench" class="bench" aria-label="Question">

@@ -11,7 +11,7 @@ li {
   font-size: 0.85rem;
 }
 
-/* A change can lengthen a row's text, which mustn't move the rows by wrapping. */
+/* A change can lengthen a row's text, which mustn't move a held row by wrapping. */
 #verdicts li > div { min-width: 0; white-space: nowrap; }
 
 .title { display: block; line-height: 1.4; }

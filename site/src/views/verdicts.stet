@@ -3,6 +3,7 @@ import icons { Icon }
 import widgets/menus
 import ../commands { is_answer_key }
 import ../history { PastVerdict, past_verdicts }
+import ../holding
 import ../names { full_title_of, label_of, reason_for }
 import ../rules/review { Answer }
 import ../session
@@ -35,7 +36,7 @@ pub view Verdicts() {
   }
   <ol id="verdicts" aria-label="Verdicts" tabindex="-1">
     for verdict in @past key (verdict.join.a.id, verdict.join.b.id) row_height 50 {
-      <li class.changed={session.revised == verdict.join}><VerdictRow verdict={verdict}/></li>
+      <li class.held={holding.held_row == verdict.join}><VerdictRow verdict={verdict}/></li>
     }
   </ol>
 }

@@ -1,6 +1,7 @@
 // What's wrong with saving. It stands above the answers, which a small screen can scroll away.
 import browser
 import page
+import ../holding { held_row_selector }
 import ../session
 
 pub view Warning(text: Str) {
@@ -17,12 +18,12 @@ pub view Warning(text: Str) {
   if session.saved.has_failed and not @is_in_sight { <FloatingCopy text={text}/> }
 }
 
-// This keeps to the top of the screen, unless the row that was just changed is up there.
+// This keeps to the top of the screen, unless a held row is up there.
 view FloatingCopy(text: Str) {
   var is_low = false
 
-  task avoid_changed_row {
-    await page.watch_rect("#verdicts .changed", row => {
+  task avoid_held_row {
+    await page.watch_rect(held_row_selector, row => {
       @is_low = row is some(box) and box.y < F64(Window.size().1) / 3.0
     })
   }

@@ -6,11 +6,6 @@
   border-left: 1px solid var(--border);
 }
 
-/* On a small screen, a longer or shorter preview would move the row that has just been changed. */
-@media (max-width: 70rem) {
-  .held { height: var(--last-height); }
-}
-
 header { display: flex; align-items: center; justify-content: space-between; margin-bottom: 0.5rem; }
 .forms :global([role="tab"]) { height: 1.9rem; min-height: 0; padding-block: 0; font-size: 0.85rem; }
 .form { margin: 0; padding: 0; }

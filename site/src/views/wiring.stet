@@ -1,10 +1,9 @@
 // The wiring so far, and what the join in question would do to it.
-import browser
 import widgets/tabs
 import ./connection_list { ConnectionList }
 import ./diagram { Diagram }
-import ./holding { last_height }
 import ./matrix { CellName, Matrix }
+import ../holding { HeldPanel }
 import ../rules/connections { changes }
 import ../session
 
@@ -15,15 +14,8 @@ table Form | label: Str {
 
 pub view Wiring() {
   var form = Form.grid
-  live height = last_height()
 
-  <section
-    class="wiring"
-    class.held={session.is_revising}
-    style.--last-height="{@height.pixels}px"
-    aria-label="Wiring"
-    on.mount={@height.watch(element)}
-  >
+  <HeldPanel class="wiring" aria-label="Wiring">
     <header>
       <h2>"Which cells connect to which"</h2>
       <tabs.Tabs
@@ -42,7 +34,7 @@ pub view Wiring() {
     </tabs.Panel>
     <Diagram/>
     if session.current is not none and session.inspected is none { <Changes/> }
-  </section>
+  </HeldPanel>
 }
 
 view Changes() {
