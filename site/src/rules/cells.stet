@@ -23,13 +23,6 @@ pub spec fn are_linked(joins: [Join], from: Int, to: Int) -> Bool {
     or (are_linked(earlier, from, last.b.piece) and are_linked(earlier, last.a.piece, to))
 }
 
-proof fn links_its_pieces(joins: [Join], at: Int) {
-  require 0 <= at < joins.size
-  claim are_linked(joins, joins[at].a.piece, joins[at].b.piece)
-
-  if at < joins.size - 1 { links_its_pieces(joins[..joins.size - 1], at) }
-}
-
 pub spec fn reaches_body(joins: [Join], body_count: Int, piece: Int) -> Bool {
   any body in 0..body_count { are_linked(joins, piece, body) }
 }
@@ -50,30 +43,6 @@ pub spec fn is_possible(joins: [Join], body_count: Int, join: Join) -> Bool {
     and not are_linked(joins, join.a.piece, join.b.piece)
     and not (reaches_body(joins, body_count, join.a.piece)
       and reaches_body(joins, body_count, join.b.piece))
-}
-
-// Taking back a join never links two pieces.
-proof fn fewer_joins_link_less(joins: [Join], unwanted: Join, from: Int, to: Int) {
-  claim if are_linked(joins.filter(join => join != unwanted), from, to) {
-    are_linked(joins, from, to)
-  }
-
-  if joins.last() is some(last) {
-    spec earlier = joins[..joins.size - 1]
-    fewer_joins_link_less(earlier, unwanted, from, to)
-    fewer_joins_link_less(earlier, unwanted, from, last.a.piece)
-    fewer_joins_link_less(earlier, unwanted, from, last.b.piece)
-    fewer_joins_link_less(earlier, unwanted, last.a.piece, to)
-    fewer_joins_link_less(earlier, unwanted, last.b.piece, to)
-  }
-}
-
-// So it never makes another join impossible.
-pub proof fn stays_possible(joins: [Join], body_count: Int, unwanted: Join, join: Join) {
-  require is_possible(joins, body_count, join)
-  claim is_possible(joins.filter(other => other != unwanted), body_count, join)
-
-  fewer_joins_link_less(joins, unwanted, join.a.piece, join.b.piece)
 }
 
 // A cell is known by its root, which is the lowest number among its pieces. So a cell has a body
@@ -205,21 +174,6 @@ pub proof fn neurons_never_merge(cells: Cells, one: Size, other: Size) {
   claim not are_linked(cells.joins, one, other)
 }
 
-proof fn links_no_more(joins: [Join], cells: Cells, from: Size, to: Size) {
-  require joins.all(join => cells.joins.has(join))
-  require from < cells.roots.size and to < cells.roots.size
-  claim if are_linked(joins, from, to) { cells.roots[from] == cells.roots[to] }
-
-  last = joins.last() else return
-  spec earlier = joins[..joins.size - 1]
-  if cells.joins.find(last) is some(at) { links_its_pieces(cells.joins, at) }
-  links_no_more(earlier, cells, from, to)
-  links_no_more(earlier, cells, from, last.a.piece)
-  links_no_more(earlier, cells, from, last.b.piece)
-  links_no_more(earlier, cells, last.a.piece, to)
-  links_no_more(earlier, cells, last.b.piece, to)
-}
-
 // The same joins make the same cells, in whatever order they were made.
 pub proof fn order_of_joins_is_ignored(one: Cells, other: Cells) {
   require one.roots.size == other.roots.size
@@ -228,7 +182,7 @@ pub proof fn order_of_joins_is_ignored(one: Cells, other: Cells) {
   claim one.roots == other.roots
 
   prove every piece in 0..one.roots.size { one.roots[piece] == other.roots[piece] } by {
-    links_no_more(one.joins, other, piece, one.roots[piece])
-    links_no_more(other.joins, one, piece, other.roots[piece])
+    links_within(one.joins, other.joins, piece, one.roots[piece])
+    links_within(other.joins, one.joins, piece, other.roots[piece])
   }
 }

@@ -62,18 +62,10 @@ pub fn rank(review: Review, candidates: [Join], synapses: [Synapse]) -> List<Que
   require synapses.all(it => it.from < review.cells.roots.size and it.to < review.cells.roots.size)
 
   // The queue has the open candidates, and nothing else.
-  claim result.size == candidates.count(join => review.is_open(join))
   claim is_permutation(
     result.map(it => it.join),
     candidates.filter(join => awaits_verdict(review, join)),
   )
-  claim every join in candidates {
-    if review.is_open(join) { result.any(it => it.join == join) }
-  }
-
-  claim every question in result {
-    candidates.has(question.join) and review.is_open(question.join)
-  }
 
   claim every question in result { promises_truly(review, candidates, synapses, question) }
   claim every question in result {

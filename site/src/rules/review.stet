@@ -1,5 +1,5 @@
 // A researcher's verdicts, and the cells that follow from them.
-import ./cells { Cells, Join, Obstacle, is_possible, joins_swap, possible_within, stays_possible }
+import ./cells { Cells, Join, Obstacle, is_possible, joins_swap, possible_within }
 
 part proofs/review
 
@@ -122,22 +122,6 @@ pub fn Review.undo(edit self, join: Join) {
   @verdicts.retain((other, _) => other != join)
 }
 
-proof fn replays_without(verdicts: [Verdict], body_count: Int, unwanted: Join) {
-  require can_be_replayed(verdicts, body_count)
-
-  spec kept = verdicts.filter(it => it.key != unwanted)
-  claim can_be_replayed(kept, body_count)
-  claim joins_in(kept) == joins_in(verdicts).filter(join => join != unwanted)
-
-  if verdicts.last() is some(last) {
-    spec earlier = verdicts[..verdicts.size - 1]
-    replays_without(earlier, body_count, unwanted)
-    if last.value == :join {
-      stays_possible(joins_in(earlier), body_count, unwanted, last.key)
-    }
-  }
-}
-
 spec fn with_answer(verdicts: [Verdict], join: Join, answer: Answer) -> [Verdict] {
   verdicts.map(it => if it.key == join { Verdict { key: join, value: answer } } else { it })
 }
@@ -172,44 +156,6 @@ pub fn Review.change(edit self, join: Join, answer: Answer) -> ignorable Bool {
   true
 }
 
-// These three are only here for lemmas. A verdict can always be given its first answer back.
-pub fn changed_and_back(take review: Review, join: Join, answer: Answer) -> Review {
-  require review.verdicts.has(join)
-  claim result.verdicts.entry_list() == (old review).verdicts.entry_list()
-  claim result.cells.joins == (old review).cells.joins
-  claim result.cells.roots.size == (old review).cells.roots.size
-    and result.cells.body_count == (old review).cells.body_count
-
-  spec before = review
-  first_answer = copy review.verdicts[join]
-  review.change(join, answer)
-  if first_answer == :join and review.verdicts[join] != :join {
-    proof can_be_made_last(before.verdicts.entry_list(), before.cells.body_count, join)
-    proof possible_within(
-      review.cells.joins,
-      before.cells.joins.filter(it => it != join),
-      before.cells.body_count,
-      join,
-    )
-  }
-
-  review.change(join, first_answer)
-  review
-}
-
-fn undone(take review: Review, join: Join) -> Review {
-  review.undo(join)
-  review
-}
-
-fn decided_and_undone(take review: Review, join: Join, answer: Answer) -> Review? {
-  claim if result is some(after) { after.cells.joins == (old review).cells.joins }
-
-  if not review.decide(join, answer) { return none }
-  review.undo(join)
-  review
-}
-
 // Undoing a verdict brings back every question that it closed, itself included, and no others.
 pub proof fn undo_reopens_questions(before: Review, join: Join, answer: Answer, question: Join) {
   require question.a.piece < before.cells.roots.size and question.b.piece < before.cells.roots.size
@@ -223,5 +169,6 @@ pub proof fn undo_closes_nothing(before: Review, join: Join, question: Join) {
   require awaits_verdict(before, question)
   claim if undone(before, join) returns after { awaits_verdict(after, question) }
 
-  stays_possible(before.cells.joins, before.cells.body_count, join, question)
+  spec joins = before.cells.joins
+  possible_within(joins.filter(it => it != join), joins, before.cells.body_count, question)
 }

@@ -1,5 +1,13 @@
-// Why the order in which joins are made doesn't decide whether they're possible.
+// Lemmas on chains of joins. Taking a join back makes no other impossible, and the order in which
+// joins are made doesn't decide whether they're possible.
 part of cells
+
+proof fn links_its_pieces(joins: [Join], at: Int) {
+  require 0 <= at < joins.size
+  claim are_linked(joins, joins[at].a.piece, joins[at].b.piece)
+
+  if at < joins.size - 1 { links_its_pieces(joins[..joins.size - 1], at) }
+}
 
 proof fn links_both_ways(joins: [Join], from: Int, to: Int) {
   claim are_linked(joins, from, to) == are_linked(joins, to, from)
