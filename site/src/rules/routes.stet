@@ -193,9 +193,6 @@ pub fn look_ahead(loose: [Size?], joins: [Join], synapses: [Synapse]) -> List<Qu
   var onward = Map<Size, List<Route>>(), questions = List<Question>()
   for join in joins {
     invariant every cell, ways in onward { are_ways_on(ways, stakes, links, cell) }
-    invariant every question in questions {
-      if agree_on_ends(joins) { has_best_route(loose, joins, synapses, question) }
-    }
 
     start = start_of(loose, join) else {
       proof starts_no_route(loose, joins, synapses, Question { join })

@@ -67,6 +67,7 @@ pub proof fn possible_within(some_joins: [Join], joins: [Join], body_count: Int,
     (if are_linked(some_joins, join.a.piece, body) { are_linked(joins, join.a.piece, body) })
       and (if are_linked(some_joins, join.b.piece, body) { are_linked(joins, join.b.piece, body) })
   } by {
+    // A chain to a body is a chain like any other.
     links_within(some_joins, joins, join.a.piece, body)
     links_within(some_joins, joins, join.b.piece, body)
   }

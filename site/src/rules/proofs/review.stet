@@ -73,6 +73,7 @@ proof fn can_be_made_last(verdicts: [Verdict], body_count: Int, join: Join) {
 
   can_be_made_last(earlier, body_count, join)
   if last.value == :join {
+    // The last join was possible after this one, so the two can change places.
     possible_within(others + [join], joins, body_count, last.key)
     joins_swap(others, body_count, join, last.key)
   }
