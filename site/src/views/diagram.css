@@ -1,5 +1,5 @@
 svg { display: block; width: 100%; height: auto; margin-top: 0.8rem; overflow: visible; }
-rect { fill: var(--background); stroke: currentColor; stroke-width: 1; }
+rect { fill: var(--background); stroke: currentColor; }
 text { fill: currentColor; font-size: 9.5px; font-weight: 600; text-anchor: middle; }
 
 .wire { opacity: 0.55; }

@@ -1,9 +1,15 @@
 // The wiring table, drawn as a circuit.
-import ../picture/circuit { Curve, curve_between, places, thickness_for }
+import ../picture/circuit {
+  Curve, curve_between, knob_radius_for, label_height, label_outline, label_radius, label_width,
+  places, thickness_for,
+}
 import ../picture/scene { ink_for }
 import ../rules/connections { Connection }
 import ../session
 import ../tissue/anatomy { neurons }
+
+// This centers a name's capitals in its label, at the font size in diagram.css.
+const baseline_drop = 3.4
 
 pub view Diagram() {
   live count = session.connections.count(it => it.count > 0)
@@ -17,8 +23,15 @@ pub view Diagram() {
     for it in session.connections key (it.from, it.to) { <Wire connection={it}/> }
     for i, place in places key i {
       <g style.color="hsl({ink_for(i).hue} 85% 72%)">
-        <rect x={place.x - 18.0} y={place.y - 8.0} width="36" height="16" rx="8"/>
-        <text x={place.x} y={place.y + 3.4}>{neurons[i].name}</text>
+        <rect
+          x={place.x - label_width / 2.0}
+          y={place.y - label_height / 2.0}
+          width={label_width}
+          height={label_height}
+          rx={label_radius}
+          stroke-width={label_outline}
+        />
+        <text x={place.x} y={place.y + baseline_drop}>{neurons[i].name}</text>
       </g>
     }
   </svg>
@@ -40,6 +53,6 @@ view Wire(connection: Connection) {
       d="M {start.x} {start.y} C {first_bend.x} {first_bend.y} {second_bend.x} {second_bend.y} {end.x} {end.y}"
       stroke-width={thickness}
     />
-    <circle cx={end.x} cy={end.y} r={1.0 + 0.6 * thickness}/>
+    <circle cx={end.x} cy={end.y} r={knob_radius_for(thickness)}/>
   </g>
 }
