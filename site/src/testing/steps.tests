@@ -56,6 +56,7 @@ pub fn reach_row(tab: BrowserTab, pile: Pile, place: Int) -> Text {
   row
 }
 
+// Unlike `pick_row`, this never scrolls to find its row.
 pub fn queue_button(place: Int) -> Text { css("{row_at(:queue, place)} button") }
 
 pub fn queue_text(tab: BrowserTab, place: Int) -> Text {

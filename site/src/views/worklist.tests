@@ -48,7 +48,7 @@ fn scrolled(tab: BrowserTab) -> F64 {
   tab.bounding_box(css(".scroller")).y - tab.bounding_box(css("#queue")).y
 }
 
-// This has room for fourteen rows, so a test needn't scroll the queue to click one of them.
+// These tests click up to fourteen rows down, which mustn't itself scroll the queue.
 const tall_desktop = Screen { ..desktop, width: 1440, height: 900 }
 
 test "the queue stays at its top when U sends the row that was clicked far down" {
